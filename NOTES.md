@@ -1,0 +1,13 @@
+# Notes
+
+## Open questions
+- **Where does reversing an interrupting transition lead?** It began on a half-changed picture, which is no place to stop. We go back to that picture, and then on to the scene that the reader clicked past.
+- **What should rebalancing do with a large patch of one gray?** Nothing says which of its pixels should go first. We keep it together, so it changes all at once, unless the artist gives a second mask to order it by.
+
+## Rules that must always hold
+1. The first frame is exactly the old scene, and the last is exactly the new one.
+2. Clicking ahead or reversing never makes the picture jump. What follows starts from the very picture on screen.
+3. SIMD frames match the plain version, byte for byte.
+4. Darker pixels change first, and no pixel turns back while a transition runs forward.
+5. A rebalanced mask spreads at an even pace, in the order that the artist drew.
+6. However the reader clicks, the screen comes to rest on a whole scene, and it's the one they asked for.
