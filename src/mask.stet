@@ -1,0 +1,29 @@
+// Gray masks, which say in what order the pixels of a scene change.
+
+import ./picture { Extent, Problem }
+
+// The level of the pixels that change last. Masks have 16 bits, since with 8 a sweep across a wide
+// screen would move in visible bands.
+pub const white = 65_535
+
+// Darker pixels change first. Copies of a Mask share their levels.
+pub type Mask { pub readonly extent: Extent, grays: Frozen<List<u16>> }
+  where grays.value.size == extent.area()
+
+pub Mask is Equal
+
+// Takes a byte for each pixel, in rows from the top left.
+pub fn Mask.of_gray8(extent: Extent, grays: [u8]) -> Mask fails Problem {
+  Mask.of_gray16(extent, grays.map(gray => u16(gray) * 257))
+}
+
+pub fn Mask.of_gray16(extent: Extent, take grays: List<u16>) -> Mask fails Problem {
+  claim succeeds == (old grays.size == extent.width * extent.height)
+  claim if succeeds { result.extent == extent and result.levels() == old grays }
+
+  if grays.size != extent.area() { fail :wrong_length(extent.area(), grays.size) }
+  Mask { extent, grays: Frozen.of(grays) }
+}
+
+// Each pixel's level, from 0 for black to 65,535 for white.
+pub fn Mask.levels(self) -> [u16] { @grays.value }
