@@ -1,0 +1,54 @@
+// The band in which the old scene turns into the new one. It travels from black to white through a
+// mask's levels, and its place and look are all that's needed to draw one moment.
+
+import ./mask { white }
+import ./picture { Color }
+
+pub type Fraction = F64 where 0.0 <= it <= 1.0
+
+// A part of a pixel, in 256ths.
+pub type Share = Int where 0 <= it <= 256
+pub type Width = Int where 1 <= it <= white
+
+pub data Tint { color: Color, strength: Fraction = 1.0 }
+
+pub data Style {
+  // How much of the range from black to white is changing at once. 0.0 is a hard edge.
+  softness: Fraction = 0.1,
+
+  // A color that pixels pass through as they change, such as wet ink or a glow. A hard edge has no
+  // room for it.
+  tint: Tint? = none,
+}
+
+pub data Edge {
+  // Pixels darker than this have begun to change, and those `width` levels darker have finished.
+  front: Int where 0 <= it <= 2 * white,
+  width: Width,
+  tint: Color,
+  strength: Share,
+}
+
+// The front goes past white by the edge's width, so that even white pixels finish.
+pub fn Style.edge_at(self, progress: Fraction) -> Edge {
+  claim if progress == 0.0 { result.front == 0 }
+  claim if progress == 1.0 { result.front == white + result.width }
+
+  width = 1 + part_of(white - 1, @softness)
+  tint = @tint else Tint { color: Color { red: 0, green: 0, blue: 0 }, strength: 0.0 }
+  Edge {
+    front: part_of(white + width, progress),
+    width,
+    tint: tint.color,
+    strength: part_of(256, tint.strength),
+  }
+}
+
+// Rounds to the nearest whole number.
+pub fn part_of(whole: Int, fraction: Fraction) -> Int {
+  require 0 <= whole <= 2 * white
+  claim if fraction == 0.0 { result == 0 }
+  claim if fraction == 1.0 { result == whole }
+
+  (F64(whole) * fraction).round().to_int(0, whole) else panic("a fraction is from 0 to 1")
+}
