@@ -1,0 +1,69 @@
+import random
+import ./edge { Width }
+import ./picture { Color }
+
+const teal = Color { red: 0, green: 131, blue: 255 }
+
+fn matches_plain(edge: Edge, levels: [u16], from: [u8], to: [u8]) -> Bool {
+  var fast = List.filled(from.size, u8(1)), slow = List.filled(from.size, u8(2))
+  draw(edge, levels, from, to, edit fast)
+  plain.draw(edge, levels, from, to, edit slow)
+  fast == slow
+}
+
+test "any edge matches the plain version" (edge: Edge, count: u8, seed: u32, is_smooth: Bool) {
+  var rng = random.new(seed)
+  var levels = List.filled_by(Int(count) + strip, _ => u16(rng.below(65_536)))
+  if is_smooth { levels.sort() }
+  expect matches_plain(edge, levels, rng.bytes(levels.size * 4), rng.bytes(levels.size * 4))
+}
+
+test "every length matches, whatever is left over after the strips" {
+  var rng = random.new(1)
+  edge = Edge { front: 60_000, width: 50_000, tint: teal, strength: 200 }
+  for count in 0..=2 * strip + 1 {
+    levels = List.filled_by(count, _ => u16(rng.below(65_536)))
+    expect matches_plain(edge, levels, rng.bytes(count * 4), rng.bytes(count * 4))
+  }
+}
+
+test "one odd pixel stops its strip from being copied" {
+  edge = Edge { front: 1000, width: each(1, 2), tint: teal, strength: 0 }
+  from = List.filled(strip * 4, u8(0))
+  to = List.filled(strip * 4, u8(255))
+  rest = u16(each(997..=1001))
+  odd = u16(each(997..=1001))
+  for place in 0..strip {
+    levels = List.filled_by(strip, at => if at == place { odd } else { rest })
+    expect matches_plain(edge, levels, from, to)
+  }
+}
+
+test "every phase matches with the brightest colors, where a lane is nearest to overflowing" {
+  tint = Color { red: 255, green: 255, blue: 0 }
+  edge = Edge { front: 256, width: 256, tint, strength: each(0, 1, 127, 255, 256) }
+  levels = List.filled_by(5 * strip, at => u16(at))
+  from = List.filled(levels.size * 4, u8(255))
+  to = List.filled_by(levels.size * 4, at => if at % 4 == 1 { u8(0) } else { 255 })
+  expect matches_plain(edge, levels, from, to)
+}
+
+// Tries the depths on both sides of each step up in the quotient.
+fn divides_exactly(width: Width) -> Bool {
+  ramp = Ramp.of(Edge { front: 0, width, tint: teal, strength: 0 })
+  for phase in 1..=256 {
+    step = (phase * width).ceil_div(256)
+    for depth in [step - 1, step] {
+      if ramp.phase(u16(depth)) != depth * 256 / width { return false }
+    }
+  }
+
+  true
+}
+
+test "dividing by any width is exact" (width: Width) { expect divides_exactly(width) }
+
+test "dividing is exact around each power of two" {
+  expect divides_exactly((1 << each(1..16)) + each(-1, 0, 1))
+  expect divides_exactly(65_535)
+}
