@@ -30,7 +30,7 @@ pub data Edge {
 }
 
 // The front goes past white by the edge's width, so that even white pixels finish.
-pub fn Style.edge_at(self, progress: Fraction) -> Edge {
+internal fn Style.edge_at(self, progress: Fraction) -> Edge {
   claim if progress == 0.0 { result.front == 0 }
   claim if progress == 1.0 { result.front == white + result.width }
 

@@ -33,6 +33,10 @@ pub fn Extent.new(width: Int, height: Int) -> Extent fails Problem {
 
 pub fn Extent.area(self) -> Size { @width * @height }
 
+internal fn Extent.check_same(self, other: Extent) fails Problem {
+  if other != self { fail :different_extents(self, other) }
+}
+
 pub data Color { red: u8, green: u8, blue: u8 }
 
 pub fn Color.rgba(self) -> [u8; 4] { [@red, @green, @blue, 255] }
@@ -59,3 +63,8 @@ pub fn Picture.filled(extent: Extent, color: Color) -> Picture {
 }
 
 pub fn Picture.rgba(self) -> [u8] { @bytes.value }
+
+// Changes the pixels in place, after copying them if another Picture shares them.
+internal fn Picture.paint(edit self, brush: pure fn(edit [u8])) {
+  @bytes.edit_value((edit bytes) => brush(edit bytes))
+}

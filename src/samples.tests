@@ -1,0 +1,18 @@
+// Scenes and masks for the other tests.
+
+import random
+import ./mask { Mask }
+import ./picture { Extent, Picture }
+
+// This is two of the kernel's strips, and some pixels left over.
+pub const small = Extent { width: 19, height: 7 }
+
+pub fn scene(seed: Int, extent: Extent = small) -> Picture {
+  var rng = random.new(seed)
+  Picture.of_rgba(extent, rng.bytes(extent.area() * 4))
+}
+
+pub fn speckles(seed: Int, extent: Extent = small) -> Mask {
+  var rng = random.new(seed)
+  Mask.of_gray8(extent, rng.bytes(extent.area()))
+}

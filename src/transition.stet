@@ -1,0 +1,51 @@
+// A change from one scene to another, which can be drawn at any moment and in any order.
+
+import ./edge { Fraction, Style }
+import ./kernel
+import ./mask { Mask }
+import ./picture { Picture, Problem }
+
+pub type Transition {
+  pub readonly from: Picture,
+  pub readonly to: Picture,
+  pub readonly mask: Mask,
+  pub readonly style: Style,
+} where to.extent == from.extent and mask.extent == from.extent
+
+pub fn Transition.new(
+  take from: Picture,
+  take to: Picture,
+  take mask: Mask,
+  style: Style = Style {},
+) -> Transition fails Problem {
+  claim succeeds == (old to.extent == old from.extent and old mask.extent == old from.extent)
+
+  from.extent.check_same(to.extent)
+  from.extent.check_same(mask.extent)
+  Transition { from, to, mask, style }
+}
+
+// Returns the old scene at 0.0, and the new one at 1.0.
+pub fn Transition.frame(self, progress: Fraction) -> Picture {
+  claim if progress == 0.0 { result == @from }
+  claim if progress == 1.0 { result == @to }
+  claim result.extent == @from.extent
+
+  // The ends share their scene's pixels, and cost nothing.
+  if progress == 0.0 { return @from }
+  if progress == 1.0 { return @to }
+
+  var frame = @from
+  frame.paint((edit rgba) => @fill(progress, edit rgba))
+  frame
+}
+
+// Writes a frame into the caller's own RGBA buffer, without allocating.
+pub fn Transition.draw(self, progress: Fraction, edit rgba: [u8]) fails Problem {
+  if rgba.size != @from.rgba().size { fail :wrong_length(@from.rgba().size, rgba.size) }
+  @fill(progress, edit rgba)
+}
+
+fn Transition.fill(self, progress: Fraction, edit rgba: [u8]) {
+  kernel.draw(@style.edge_at(progress), @mask.levels(), @from.rgba(), @to.rgba(), edit rgba)
+}

@@ -1,0 +1,47 @@
+import ./picture { Extent }
+import ./plain
+import ./samples { scene, small, speckles }
+
+fn drawn(transition: Transition, progress: Fraction) -> List<u8> {
+  var rgba = List.filled(transition.from.rgba().size, u8(7))
+  transition.draw(progress, edit rgba)
+  rgba
+}
+
+test "the ends are exactly the two scenes, even under black and white" (style: Style, gray: u16) {
+  grays = [0, gray, 65_535]
+  mask = Mask.of_gray16(small, List.filled_by(small.area(), at => grays[at % 3]))
+  transition = Transition(scene(1), scene(2), mask, style)
+  expect transition.frame(0.0) == scene(1) and drawn(transition, 0.0) == scene(1).rgba()
+  expect transition.frame(1.0) == scene(2) and drawn(transition, 1.0) == scene(2).rgba()
+}
+
+test "any frame is the plain version's" (style: Style, step: u8, seed: u8) {
+  progress = F64(step) / 255.0
+  mask = speckles(seed)
+  var expected = List.filled(small.area() * 4, u8(0))
+  plain.draw(
+    style.edge_at(progress),
+    mask.levels(),
+    scene(1).rgba(),
+    scene(2).rgba(),
+    edit expected,
+  )
+
+  transition = Transition(scene(1), scene(2), mask, style)
+  expect transition.frame(progress).rgba() == expected
+  expect drawn(transition, progress) == expected
+  expect transition.from == scene(1)
+}
+
+test "sizes that don't match are refused, even with the same area" {
+  turned = Extent(small.height, small.width)
+  expect Transition(scene(1), scene(2, turned), speckles(3)) fails :different_extents(_, _)
+  expect Transition(scene(1), scene(2), speckles(3, turned)) fails :different_extents(_, _)
+
+  var short = [u8(0); 4]
+  expect Transition(scene(1), scene(2), speckles(3)).draw(0.5, edit short) fails :wrong_length(
+    532,
+    4,
+  )
+}
