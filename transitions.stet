@@ -7,13 +7,18 @@ import ./src/mask
 import ./src/picture
 import ./src/transition
 
-pub type Side = picture.Side
-pub type Extent = picture.Extent
-pub type Color = picture.Color
 pub type Picture = picture.Picture
+pub type Extent = picture.Extent
+pub type Side = picture.Side
+pub type Color = picture.Color
 pub type Problem = picture.Problem
+
 pub type Mask = mask.Mask
-pub type Fraction = edge.Fraction
+pub type Degrees = mask.Degrees
+pub type Count = mask.Count
+pub type Coordinate = mask.Coordinate
+
+pub type Transition = transition.Transition
 pub type Style = edge.Style
 pub type Tint = edge.Tint
-pub type Transition = transition.Transition
+pub type Fraction = edge.Fraction

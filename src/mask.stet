@@ -1,5 +1,7 @@
 // Gray masks, which say in what order the pixels of a scene change.
 
+part shapes
+
 import ./picture { Extent, Problem }
 
 // The level of the pixels that change last. Masks have 16 bits, since with 8 a sweep across a wide
