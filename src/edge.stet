@@ -45,7 +45,7 @@ internal fn Style.edge_at(self, progress: Fraction) -> Edge {
 }
 
 // Rounds to the nearest whole number.
-pub fn part_of(whole: Int, fraction: Fraction) -> Int {
+fn part_of(whole: Int, fraction: Fraction) -> Int {
   require 0 <= whole <= 2 * white
   claim if fraction == 0.0 { result == 0 }
   claim if fraction == 1.0 { result == whole }

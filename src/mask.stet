@@ -1,8 +1,9 @@
 // Gray masks, which say in what order the pixels of a scene change.
 
-part shapes
+part combining, shapes
 
-import ./picture { Extent, Problem }
+import ./edge { Fraction }
+import ./picture { Extent, Problem, Side }
 
 // The level of the pixels that change last. Masks have 16 bits, since with 8 a sweep across a wide
 // screen would move in visible bands.

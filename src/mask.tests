@@ -40,3 +40,33 @@ test "a circle from outside the picture wastes no time in reaching it" {
   levels = Mask.circle_at(Extent(100, 1), -5000, 0).levels()
   expect levels.is_sorted() and levels[0] < 400 and levels[99] > 65_100
 }
+
+fn strip(take levels: List<u16>) -> Mask { Mask.of_gray16(Extent(levels.size, 1), levels) }
+
+test "masks combine pixel by pixel" {
+  a = strip([0, 1000, 65_535])
+  b = strip([400, 200, 65_535])
+  expect a.inverted() == strip([65_535, 64_535, 0])
+  expect a.darkest(b) == strip([0, 200, 65_535])
+  expect a.lightest(b) == strip([400, 1000, 65_535])
+  expect a.mixed(b, 0.25) == strip([100, 800, 65_535])
+  expect a.mixed(b, 0.0) == a and a.mixed(b, 1.0) == b
+  expect a.mixed(Mask.sweep(Extent(1, 3))) fails :different_extents(_, _)
+}
+
+test "stretching fills in the grays between pixels" {
+  expect strip([0, 400]).resized(Extent(4, 1)) == strip([0, 100, 300, 400])
+  expect Mask.of_gray16(Extent(1, 2), [0, 400]).resized(Extent(1, 4)).levels() == [0, 100, 300, 400]
+  expect strip([0, 100, 300, 400]).resized(Extent(2, 1)) == strip([50, 350])
+}
+
+type Levels = List<u16> where it.size > 0
+type Few = Int where 1 <= it <= 20
+
+test "stretching stays within the artist's grays" (levels: Levels, width: Few, height: Few) {
+  mask = strip(levels)
+  expect mask.resized(mask.extent) == mask
+  for level in mask.resized(Extent(width, height)).levels() {
+    expect levels.any(other => other <= level) and levels.any(other => other >= level)
+  }
+}
