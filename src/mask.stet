@@ -1,6 +1,6 @@
 // Gray masks, which say in what order the pixels of a scene change.
 
-part combining, shapes
+part combining, rebalancing, shapes
 
 import ./edge { Fraction }
 import ./picture { Extent, Problem, Side }

@@ -70,3 +70,30 @@ test "stretching stays within the artist's grays" (levels: Levels, width: Few, h
     expect levels.any(other => other <= level) and levels.any(other => other >= level)
   }
 }
+
+test "rebalancing spreads out grays that were bunched together" {
+  expect strip([3, 0, 60_000, 1]).rebalanced() == strip([40_960, 8192, 57_344, 24_576])
+  expect strip([9, 9, 9]).rebalanced() == strip([32_768, 32_768, 32_768])
+  expect strip([65_535]).rebalanced() == strip([32_768])
+}
+
+test "a tie breaker orders flat tones, and nothing else" (pairs: List<(Few, Few)>) {
+  if pairs.is_empty() { return }
+  tones = strip(pairs.map(pair => u16(pair.0 * 3000)))
+  levels = tones.rebalanced_by(strip(pairs.map(pair => u16(pair.1 * 3000)))).levels()
+  for i in 0..pairs.size {
+    for j in 0..pairs.size { expect (levels[i] < levels[j]) == (pairs[i] < pairs[j]) }
+  }
+}
+
+test "a flat tie breaker makes no difference" (levels: Levels, flat: u16) {
+  expect strip(levels).rebalanced_by(strip(levels.map(_ => flat))) == strip(levels).rebalanced()
+}
+
+expect strip([1, 2]).rebalanced_by(strip([1])) fails :different_extents(_, _)
+
+test "the pace is off by at most half of the largest tie" (levels: Levels, front: u16) {
+  largest_tie = levels.map(level => levels.count(other => other == level)).max() else 0
+  changed = strip(levels).rebalanced().levels().count(level => level < front)
+  expect (changed * 65_536 - levels.size * front).abs() <= largest_tie * 32_768
+}

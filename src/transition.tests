@@ -1,4 +1,4 @@
-import ./picture { Extent }
+import ./picture { Color, Extent }
 import ./plain
 import ./samples { scene, small, speckles }
 
@@ -44,4 +44,27 @@ test "sizes that don't match are refused, even with the same area" {
     532,
     4,
   )
+}
+
+// Counts the pixels that a hard edge has changed, at each tenth of the way.
+fn pace(mask: Mask) -> List<Int> {
+  night = Picture.filled(mask.extent, Color { red: 0, green: 0, blue: 0 })
+  day = Picture.filled(mask.extent, Color { red: 1, green: 0, blue: 0 })
+  transition = Transition(night, day, mask, Style { softness: 0.0 })
+  List.filled_by(11, tenth => transition.frame(F64(tenth) / 10.0).rgba().count(byte => byte == 1))
+}
+
+const even_pace: List<Int> = [0, 20, 40, 60, 80, 100, 120, 140, 160, 180, 200]
+
+test "a mask that's too dark rushes, until it's rebalanced" {
+  mask = Mask.of_gray16(Extent(20, 10), List.filled_by(200, at => u16(at * at)))
+  expect pace(mask)[1] == 81
+  expect pace(mask.rebalanced()) == even_pace
+}
+
+test "a mask in two tones lurches, until its ties are broken" {
+  extent = Extent(200, 1)
+  mask = Mask.of_gray8(extent, List.filled_by(200, at => if at % 4 == 0 { u8(10) } else { 200 }))
+  expect pace(mask.rebalanced()) == [0, 0, 50, 50, 50, 50, 50, 200, 200, 200, 200]
+  expect pace(mask.rebalanced_by(Mask.sweep(extent))) == even_pace
 }
