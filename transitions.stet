@@ -5,6 +5,7 @@ pub module
 import ./src/edge
 import ./src/mask
 import ./src/picture
+import ./src/player
 import ./src/transition
 
 pub type Picture = picture.Picture
@@ -22,3 +23,6 @@ pub type Transition = transition.Transition
 pub type Style = edge.Style
 pub type Tint = edge.Tint
 pub type Fraction = edge.Fraction
+
+pub type Player = player.Player
+pub type Span = player.Span

@@ -25,6 +25,11 @@ pub fn Transition.new(
   Transition { from, to, mask, style }
 }
 
+// The same change, between two other pictures of the same size.
+internal fn Transition.between(self, take from: Picture, take to: Picture) -> Transition {
+  Transition { ..self, from, to }
+}
+
 // Returns the old scene at 0.0, and the new one at 1.0.
 pub fn Transition.frame(self, progress: Fraction) -> Picture {
   claim if progress == 0.0 { result == @from }

@@ -1,0 +1,117 @@
+// Plays transitions for a reader, who may click ahead, skip or turn back at any moment.
+
+import ./edge { Style }
+import ./mask { Mask }
+import ./picture { Picture, Problem }
+import ./transition { Transition }
+
+pub type Span = Duration where it >= 0s
+
+// It reads no clock. The caller says how much time has passed, and then shows `frame`.
+pub type Player {
+  // The picture on screen.
+  pub readonly frame: Picture,
+
+  // The latest change of scene. It's kept after it ends, so that the reader can still reverse it.
+  trip: Trip? = none,
+}
+  // The screen never rests on a half-changed picture.
+  claim if @trip is some(trip) and not trip.is_moving { @frame == trip.goal() }
+
+// A trip's time runs from 0, where the screen was when the reader clicked, to `length`, at the next
+// scene. If that click interrupted another trip, the screen wasn't showing the previous scene, so
+// time also runs back from 0 to `-length`, where it is.
+type Trip {
+  // From the previous scene to the next.
+  whole: Transition,
+  interrupted: Picture?,
+  length: Span,
+  time: Duration = 0s,
+  is_forward: Bool = true,
+  is_moving: Bool = true,
+}
+
+pub fn Player.new(take scene: Picture) -> Player {
+  claim result.frame == old scene and not result.is_playing()
+
+  Player { frame: scene }
+}
+
+pub fn Player.is_playing(self) -> Bool { @trip is some(trip) and trip.is_moving }
+
+// The scene that's on screen, or will be when the transition ends.
+pub fn Player.scene(self) -> Picture {
+  claim @is_playing() or result == @frame
+
+  if @trip is some(trip) { trip.goal() } else { @frame }
+}
+
+// Starts a transition from the picture on screen, even if that's in the middle of another one. With
+// a length of 0s, the next `advance` cuts straight to the scene.
+pub fn Player.go_to(edit self, scene: Picture, mask: Mask, length: Span, style: Style = Style {})
+    fails Problem {
+  claim succeeds == (scene.extent == (old self).scene().extent and mask.extent == scene.extent)
+  claim @frame == old @frame
+  claim if succeeds { @is_playing() and @scene() == scene } else { identical(self, old self) }
+
+  whole = Transition(@scene(), scene, mask, style)
+  @trip = Trip { whole, interrupted: if @is_playing() { @frame } else { none }, length }
+}
+
+// Lets time pass, and brings `frame` up to date.
+pub fn Player.advance(edit self, elapsed: Span) {
+  claim @scene() == (old self).scene()
+
+  edit trip = @trip else return
+  if not trip.is_moving { return }
+  if elapsed >= trip.time_left() { return @skip() }
+  trip.time = if trip.is_forward { trip.time + elapsed } else { trip.time - elapsed }
+  @frame = trip.leg().frame(trip.progress())
+}
+
+// Jumps to the end of the transition, in whichever direction it's going.
+pub fn Player.skip(edit self) {
+  claim @frame == (old self).scene() and not @is_playing()
+
+  edit trip = @trip else return
+  @frame = trip.goal()
+  trip.is_moving = false
+
+  // A later reversal goes straight from one scene to the other.
+  trip.interrupted = none
+  trip.time = if trip.is_forward { trip.length } else { 0s }
+}
+
+// Plays the latest transition the other way, from wherever it is, even if it has ended. It does
+// nothing before the first `go_to`.
+pub fn Player.reverse(edit self) {
+  claim @frame == old @frame
+
+  edit trip = @trip else return
+  trip.is_moving = true
+  trip.is_forward = not trip.is_forward
+}
+
+fn Trip.goal(self) -> Picture {
+  if @is_forward { @whole.to } else { @whole.from }
+}
+
+fn Trip.time_left(self) -> Duration {
+  if @is_forward { return @length - @time }
+  if @interrupted is none { @time } else { @time + @length }
+}
+
+// The transition that's playing at this time.
+fn Trip.leg(self) -> Transition {
+  picture = @interrupted else return @whole
+  if @time >= 0s {
+    @whole.between(picture, @whole.to)
+  } else {
+    @whole.between(@whole.from, picture)
+  }
+}
+
+fn Trip.progress(self) -> F64 {
+  into_leg = if @time >= 0s { @time } else { @time + @length }
+  F64(into_leg.micros()) / F64(@length.micros())
+}

@@ -1,0 +1,125 @@
+import ./edge { Tint }
+import ./picture { Color, Extent }
+import ./samples { scene, small, speckles }
+
+const inky = Style { softness: 0.3, tint: Tint { color: Color { red: 20, green: 10, blue: 60 } } }
+
+fn frame_of(from: Picture, to: Picture, mask: Mask, progress: F64) -> Picture {
+  Transition(from, to, mask, inky).frame(progress)
+}
+
+// A player that's halfway from scene 1 to scene 2.
+fn halfway() -> Player {
+  var player = Player(scene(1))
+  player.go_to(scene(2), Mask.sweep(small), 1s, inky)
+  player.advance(500ms)
+  player
+}
+
+test "a transition plays to its end, and stays there" {
+  var player = halfway()
+  expect player.frame == frame_of(scene(1), scene(2), Mask.sweep(small), 0.5)
+  expect player.is_playing() and player.scene() == scene(2)
+  player.advance(each(500ms, 1h))
+  expect player.frame == scene(2) and not player.is_playing()
+  player.advance(1s)
+  expect player.frame == scene(2)
+}
+
+test "there's nothing to skip or reverse at first" {
+  var player = Player(scene(1))
+  player.skip()
+  player.reverse()
+  player.advance(1s)
+  expect player.frame == scene(1) and not player.is_playing()
+}
+
+test "clicking ahead starts from the very picture on screen" {
+  var player = halfway()
+  on_screen = player.frame
+  player.go_to(scene(3), speckles(1), 2s, inky)
+  player.advance(0s)
+  expect player.frame == on_screen
+  player.advance(500ms)
+  expect player.frame == frame_of(on_screen, scene(3), speckles(1), 0.25)
+}
+
+test "reversing retraces the frames, and skipping then lands on the old scene" {
+  var player = halfway()
+  player.reverse()
+  player.advance(250ms)
+  expect player.frame == frame_of(scene(1), scene(2), Mask.sweep(small), 0.25)
+  player.skip()
+  expect player.frame == scene(1) and not player.is_playing()
+}
+
+test "reversing an interruption goes on to the scene that was clicked past" {
+  var player = halfway()
+  on_screen = player.frame
+  player.go_to(scene(3), speckles(1), 1s, inky)
+  player.advance(300ms)
+  player.reverse()
+  player.advance(300ms)
+  expect player.frame == on_screen and player.is_playing()
+  player.advance(250ms)
+  expect player.frame == frame_of(scene(2), on_screen, speckles(1), 0.75)
+  player.advance(750ms)
+  expect player.frame == scene(2) and not player.is_playing()
+}
+
+test "an interruption that has ended reverses between whole scenes" {
+  var player = halfway()
+  player.go_to(scene(3), speckles(1), 1s, inky)
+  player.skip()
+  player.reverse()
+  player.advance(250ms)
+  expect player.frame == frame_of(scene(2), scene(3), speckles(1), 0.75)
+}
+
+test "a length of zero is a cut, in both directions" {
+  var player = halfway()
+  player.go_to(scene(3), speckles(1), 0s)
+  player.advance(0s)
+  expect player.frame == scene(3) and not player.is_playing()
+  player.reverse()
+  player.advance(0s)
+  expect player.frame == scene(2) and not player.is_playing()
+}
+
+test "a scene of the wrong size leaves the transition playing" {
+  var player = halfway()
+  expect player.go_to(scene(3, Extent(2, 2)), speckles(1), 1s) fails :different_extents(_, _)
+  player.advance(250ms)
+  expect player.frame == frame_of(scene(1), scene(2), Mask.sweep(small), 0.75)
+}
+
+type Click = ahead(ms: u8, style: Style) | wait(ms: u8) | skip | reverse
+
+test "however the reader clicks, nothing jumps and the right scene stays" (clicks: List<Click>) {
+  var player = Player(scene(0)), wanted = 0, other = 0
+  for index, click in clicks {
+    before = player.frame
+    match click {
+      :ahead(ms, style) => {
+        (wanted, other) = (index + 1, wanted)
+        player.go_to(scene(wanted), speckles(index), Duration.from_ms(ms) * 2, style)
+      }
+      :wait(ms) => player.advance(Duration.from_ms(ms))
+      :skip => player.skip()
+      :reverse => {
+        (wanted, other) = (other, wanted)
+        player.reverse()
+      }
+    }
+
+    player.advance(0s)
+    if not player.is_playing() {
+      expect player.frame == scene(wanted)
+    } else if click is not :wait(_) {
+      expect player.frame == before
+    }
+  }
+
+  player.advance(2 * 510ms)
+  expect player.frame == scene(wanted) and not player.is_playing()
+}
