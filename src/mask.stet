@@ -1,7 +1,9 @@
 // Gray masks, which say in what order the pixels of a scene change.
 
-part combining, rebalancing, shapes
+part combining, ink, rebalancing, shapes
 
+import random
+import shading { noise, vec2 }
 import ./edge { Fraction }
 import ./picture { Extent, Problem, Side }
 

@@ -97,3 +97,28 @@ test "the pace is off by at most half of the largest tie" (levels: Levels, front
   changed = strip(levels).rebalanced().levels().count(level => level < front)
   expect (changed * 65_536 - levels.size * front).abs() <= largest_tie * 32_768
 }
+
+const postcard = Extent { width: 48, height: 27 }
+
+test "a seed picks the ink's pattern" {
+  expect Mask.ink(postcard, 1) == Mask.ink(postcard, 1)
+  expect Mask.ink(postcard, 1) != Mask.ink(postcard, 2)
+  expect Mask.paper(postcard, 1) != Mask.paper(postcard, 2)
+}
+
+test "ink covers a quarter of the picture in each quarter of the time" {
+  levels = Mask.ink(postcard, each(Int.min_value(), 0, 7), each(1, 5)).levels()
+  for quarter in 0..4 {
+    expect (levels.count(level => level / 16_384 == quarter) - levels.size / 4).abs() <= 2
+  }
+}
+
+test "ink spreads in pools, and not in specks" {
+  levels = Mask.ink(postcard, 3).levels()
+  var crossings = 0
+  for at in 1..levels.size {
+    crossings += Int((levels[at] < 32_768) != (levels[at - 1] < 32_768))
+  }
+
+  expect crossings < levels.size / 6
+}
