@@ -8,6 +8,7 @@ pub type Fraction = F64 where 0.0 <= it <= 1.0
 
 // A part of a pixel, in 256ths.
 pub type Share = Int where 0 <= it <= 256
+pub type Front = Int where 0 <= it <= 2 * white
 pub type Width = Int where 1 <= it <= white
 
 pub data Tint { color: Color, strength: Fraction = 1.0 }
@@ -23,7 +24,7 @@ pub data Style {
 
 pub data Edge {
   // Pixels darker than this have begun to change, and those `width` levels darker have finished.
-  front: Int where 0 <= it <= 2 * white,
+  front: Front,
   width: Width,
   tint: Color,
   strength: Share,

@@ -1,7 +1,7 @@
 // Draws frames with SIMD. All of the arithmetic is in 16-bit lanes. Each wrapping operator stands
 // where the result is known to fit, since a guard would cost several more instructions.
 
-import ./edge { Edge }
+import ./edge { Edge, Front }
 import ./mask { white }
 import ./plain
 
@@ -11,11 +11,29 @@ const lanes = 16
 // This many pixels are tested together, and just copied if they are all clear of the edge.
 const strip = 4 * lanes
 
-pub simd fn draw(edge: Edge, levels: [u16], from: [u8], to: [u8], edit out: [u8]) {
+// If `out` already has this transition's frame for the front `shown`, then the strips that are on
+// the same side of the edge in both frames aren't touched. That saves most of the memory traffic.
+pub simd fn draw(
+  edge: Edge,
+  levels: [u16],
+  from: [u8],
+  to: [u8],
+  edit out: [u8],
+  shown: Front? = none,
+) {
   require from.size == levels.size * 4, to.size == from.size, out.size == from.size
-  tested claim same as plain.draw
+  tested claim if shown is some(front) {
+    if plain.is_frame(Edge { ..edge, front }, levels, from, to, old out) {
+      plain.is_frame(edge, levels, from, to, out)
+    }
+  } else {
+    plain.is_frame(edge, levels, from, to, out)
+  }
+
   claim never allocates
 
+  begun_below = shown else white + 1
+  finished_up_to = (shown else 0) - edge.width
   ramp = Ramp.of(edge)
   color = edge.tint.rgba()
   var tint = [u16(0); lanes * 4]
@@ -25,9 +43,9 @@ pub simd fn draw(edge: Edge, levels: [u16], from: [u8], to: [u8], edit out: [u8]
   while at + strip <= levels.size {
     (darkest, lightest) = extremes(levels, at)
     if darkest >= edge.front {
-      copy_strip(from, at, edit out)
+      if darkest < begun_below { copy_strip(from, at, edit out) }
     } else if lightest <= edge.front - edge.width {
-      copy_strip(to, at, edit out)
+      if lightest > finished_up_to { copy_strip(to, at, edit out) }
     } else {
       for block in 0..strip / lanes {
         blend_block(ramp, tint, levels, from, to, at + block * lanes, edit out)

@@ -67,3 +67,21 @@ test "dividing is exact around each power of two" {
   expect divides_exactly((1 << each(1..16)) + each(-1, 0, 1))
   expect divides_exactly(65_535)
 }
+
+test "redrawing from any other front leaves nothing stale" {
+  var rng = random.new(2)
+  levels = List.filled_by(3 * strip + 1, at => [u16(0), 2, 65_535, 1][at / strip])
+  from = rng.bytes(levels.size * 4)
+  to = rng.bytes(levels.size * 4)
+  fronts = [0, 1, 2, 3, 4, 65_535, 65_536, 65_537]
+  for shown in fronts {
+    for front in fronts {
+      edge = Edge { front, width: 2, tint: teal, strength: 100 }
+      var fast = List.filled(from.size, u8(0)), slow = List.filled(from.size, u8(0))
+      plain.draw(Edge { ..edge, front: shown }, levels, from, to, edit fast)
+      draw(edge, levels, from, to, edit fast, shown)
+      plain.draw(edge, levels, from, to, edit slow)
+      expect fast == slow
+    }
+  }
+}

@@ -47,12 +47,16 @@ pub fn draw(edge: Edge, levels: [u16], from: [u8], to: [u8], edit out: [u8]) {
   require from.size == levels.size * 4, to.size == from.size, out.size == from.size
   claim if edge.front == 0 { out == from }
   claim if edge.front == white + edge.width { out == to }
-  claim every at in 0..out.size {
-    out[at] == blend(shares_at(edge, levels[at / 4]), from[at], edge.tint.rgba()[at % 4], to[at])
-  }
+  claim is_frame(edge, levels, from, to, out)
 
   for at in 0..out.size {
     out[at] = blend(shares_at(edge, levels[at / 4]), from[at], edge.tint.rgba()[at % 4], to[at])
+  }
+}
+
+pub spec fn is_frame(edge: Edge, levels: [u16], from: [u8], to: [u8], out: [u8]) -> Bool {
+  every at in 0..out.size {
+    out[at] == blend(shares_at(edge, levels[at / 4]), from[at], edge.tint.rgba()[at % 4], to[at])
   }
 }
 

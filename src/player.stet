@@ -15,6 +15,8 @@ pub type Player {
   // The latest change of scene. It's kept after it ends, so that the reader can still reverse it.
   trip: Trip? = none,
 }
+  claim if @trip is some(trip) { @frame.extent == trip.whole.from.extent }
+
   // The screen never rests on a half-changed picture.
   claim if @trip is some(trip) and not trip.is_moving { @frame == trip.goal() }
 
@@ -46,6 +48,12 @@ pub fn Player.scene(self) -> Picture {
   if @trip is some(trip) { trip.goal() } else { @frame }
 }
 
+// The scene that reversing would lead to.
+spec fn Player.other_scene(self) -> Picture {
+  trip = @trip else return @frame
+  if trip.is_forward { trip.whole.from } else { trip.whole.to }
+}
+
 // Starts a transition from the picture on screen, even if that's in the middle of another one. With
 // a length of 0s, the next `advance` cuts straight to the scene.
 pub fn Player.go_to(edit self, scene: Picture, mask: Mask, length: Span, style: Style = Style {})
@@ -53,6 +61,12 @@ pub fn Player.go_to(edit self, scene: Picture, mask: Mask, length: Span, style: 
   claim succeeds == (scene.extent == (old self).scene().extent and mask.extent == scene.extent)
   claim @frame == old @frame
   claim if succeeds { @is_playing() and @scene() == scene } else { identical(self, old self) }
+  claim if succeeds { @other_scene() == (old self).scene() }
+
+  // The new transition's first frame is the very picture that was on screen.
+  claim if succeeds {
+    @trip is some(trip) and trip.time == 0s and trip.leg().frame(0.0) == old @frame
+  }
 
   whole = Transition(@scene(), scene, mask, style)
   @trip = Trip { whole, interrupted: if @is_playing() { @frame } else { none }, length }
@@ -60,18 +74,26 @@ pub fn Player.go_to(edit self, scene: Picture, mask: Mask, length: Span, style: 
 
 // Lets time pass, and brings `frame` up to date.
 pub fn Player.advance(edit self, elapsed: Span) {
-  claim @scene() == (old self).scene()
+  claim @scene() == (old self).scene() and @other_scene() == (old self).other_scene()
 
   edit trip = @trip else return
   if not trip.is_moving { return }
   if elapsed >= trip.time_left() { return @skip() }
+
+  shown = trip.progress()
+  was_before_click = trip.is_before_click()
   trip.time = if trip.is_forward { trip.time + elapsed } else { trip.time - elapsed }
-  @frame = trip.leg().frame(trip.progress())
+  if trip.is_before_click() == was_before_click {
+    trip.leg().update(edit @frame, shown, trip.progress())
+  } else {
+    @frame = trip.leg().frame(trip.progress())
+  }
 }
 
 // Jumps to the end of the transition, in whichever direction it's going.
 pub fn Player.skip(edit self) {
   claim @frame == (old self).scene() and not @is_playing()
+  claim @other_scene() == (old self).other_scene()
 
   edit trip = @trip else return
   @frame = trip.goal()
@@ -86,6 +108,7 @@ pub fn Player.skip(edit self) {
 // nothing before the first `go_to`.
 pub fn Player.reverse(edit self) {
   claim @frame == old @frame
+  claim @scene() == (old self).other_scene() and @other_scene() == (old self).scene()
 
   edit trip = @trip else return
   trip.is_moving = true
@@ -101,17 +124,19 @@ fn Trip.time_left(self) -> Duration {
   if @interrupted is none { @time } else { @time + @length }
 }
 
+fn Trip.is_before_click(self) -> Bool { @time < 0s }
+
 // The transition that's playing at this time.
 fn Trip.leg(self) -> Transition {
   picture = @interrupted else return @whole
-  if @time >= 0s {
-    @whole.between(picture, @whole.to)
-  } else {
+  if @is_before_click() {
     @whole.between(@whole.from, picture)
+  } else {
+    @whole.between(picture, @whole.to)
   }
 }
 
 fn Trip.progress(self) -> F64 {
-  into_leg = if @time >= 0s { @time } else { @time + @length }
+  into_leg = if @is_before_click() { @time + @length } else { @time }
   F64(into_leg.micros()) / F64(@length.micros())
 }

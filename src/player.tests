@@ -1,6 +1,6 @@
 import ./edge { Tint }
 import ./picture { Color, Extent }
-import ./samples { scene, small, speckles }
+import ./samples { plain_frame, scene, small, speckles }
 
 const inky = Style { softness: 0.3, tint: Tint { color: Color { red: 20, green: 10, blue: 60 } } }
 
@@ -113,6 +113,10 @@ test "however the reader clicks, nothing jumps and the right scene stays" (click
     }
 
     player.advance(0s)
+    if player.trip is some(trip) and trip.is_moving {
+      expect player.frame.rgba() == plain_frame(trip.leg(), trip.progress())
+    }
+
     if not player.is_playing() {
       expect player.frame == scene(wanted)
     } else if click is not :wait(_) {
@@ -122,4 +126,28 @@ test "however the reader clicks, nothing jumps and the right scene stays" (click
 
   player.advance(2 * 510ms)
   expect player.frame == scene(wanted) and not player.is_playing()
+}
+
+// Each row is one of the kernel's strips, so that most of them are skipped in each frame.
+test "no strip goes stale as time crosses an interruption, either way" {
+  extent = Extent(64, 8)
+  down = Mask.sweep(extent, 90.0)
+  var player = Player(scene(1, extent))
+  player.go_to(scene(2, extent), speckles(1, extent), 1s, inky)
+  player.advance(500ms)
+  on_screen = player.frame
+  kept = copy on_screen.rgba()
+  player.go_to(scene(3, extent), down, 1s, inky)
+  player.advance(250ms)
+  player.reverse()
+  player.advance(500ms)
+  expect player.frame == frame_of(scene(2, extent), on_screen, down, 0.75)
+  player.advance(500ms)
+  expect player.frame == frame_of(scene(2, extent), on_screen, down, 0.25)
+  player.reverse()
+  player.advance(1500ms)
+  expect player.frame == frame_of(on_screen, scene(3, extent), down, 0.75)
+
+  // A frame that the caller keeps is never drawn over.
+  expect on_screen.rgba() == kept
 }

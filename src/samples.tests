@@ -3,6 +3,8 @@
 import random
 import ./mask { Mask }
 import ./picture { Extent, Picture }
+import ./plain
+import ./transition { Transition }
 
 // This is two of the kernel's strips, and some pixels left over.
 pub const small = Extent { width: 19, height: 7 }
@@ -15,4 +17,17 @@ pub fn scene(seed: Int, extent: Extent = small) -> Picture {
 pub fn speckles(seed: Int, extent: Extent = small) -> Mask {
   var rng = random.new(seed)
   Mask.of_gray8(extent, rng.bytes(extent.area()))
+}
+
+pub fn plain_frame(transition: Transition, progress: F64) -> List<u8> {
+  edge = transition.style.edge_at(progress)
+  var rgba = List.filled(transition.from.rgba().size, u8(0))
+  plain.draw(
+    edge,
+    transition.mask.levels(),
+    transition.from.rgba(),
+    transition.to.rgba(),
+    edit rgba,
+  )
+  rgba
 }

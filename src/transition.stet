@@ -41,16 +41,23 @@ pub fn Transition.frame(self, progress: Fraction) -> Picture {
   if progress == 1.0 { return @to }
 
   var frame = @from
-  frame.paint((edit rgba) => @fill(progress, edit rgba))
+  @update(edit frame, 0.0, progress)
   frame
+}
+
+// Turns this transition's frame for the moment `shown` into the one for `progress`.
+internal fn Transition.update(self, edit frame: Picture, shown: Fraction, progress: Fraction) {
+  edge = @style.edge_at(progress)
+  shown_front = @style.edge_at(shown).front
+  frame.paint((edit rgba) => {
+    kernel.draw(edge, @mask.levels(), @from.rgba(), @to.rgba(), edit rgba, shown_front)
+  })
 }
 
 // Writes a frame into the caller's own RGBA buffer, without allocating.
 pub fn Transition.draw(self, progress: Fraction, edit rgba: [u8]) fails Problem {
-  if rgba.size != @from.rgba().size { fail :wrong_length(@from.rgba().size, rgba.size) }
-  @fill(progress, edit rgba)
-}
+  claim never allocates
 
-fn Transition.fill(self, progress: Fraction, edit rgba: [u8]) {
+  if rgba.size != @from.rgba().size { fail :wrong_length(@from.rgba().size, rgba.size) }
   kernel.draw(@style.edge_at(progress), @mask.levels(), @from.rgba(), @to.rgba(), edit rgba)
 }

@@ -1,6 +1,5 @@
 import ./picture { Color, Extent }
-import ./plain
-import ./samples { scene, small, speckles }
+import ./samples { plain_frame, scene, small, speckles }
 
 fn drawn(transition: Transition, progress: Fraction) -> List<u8> {
   var rgba = List.filled(transition.from.rgba().size, u8(7))
@@ -18,17 +17,8 @@ test "the ends are exactly the two scenes, even under black and white" (style: S
 
 test "any frame is the plain version's" (style: Style, step: u8, seed: u8) {
   progress = F64(step) / 255.0
-  mask = speckles(seed)
-  var expected = List.filled(small.area() * 4, u8(0))
-  plain.draw(
-    style.edge_at(progress),
-    mask.levels(),
-    scene(1).rgba(),
-    scene(2).rgba(),
-    edit expected,
-  )
-
-  transition = Transition(scene(1), scene(2), mask, style)
+  transition = Transition(scene(1), scene(2), speckles(seed), style)
+  expected = plain_frame(transition, progress)
   expect transition.frame(progress).rgba() == expected
   expect drawn(transition, progress) == expected
   expect transition.from == scene(1)
