@@ -1,0 +1,26 @@
+// The kernel divides by the edge's width with a reciprocal. This compares it with the plain version
+// for every width that there is, on both sides of each step up in the quotient.
+
+import ../src/edge { Edge }
+import ../src/kernel
+import ../src/picture { Color }
+import ../src/plain
+
+const pixels = 2 * 256
+const teal = Color { red: 0, green: 131, blue: 255 }
+
+data Differs { width: Int }
+
+fn main() {
+  from = List.filled(pixels * 4, u8(0))
+  to = List.filled(pixels * 4, u8(255))
+  var fast = List.filled(pixels * 4, u8(0)), slow = List.filled(pixels * 4, u8(0))
+  for width in 1..=65_535 {
+    edge = Edge { front: width, width, tint: teal, strength: width % 257 }
+    levels =
+      List.filled_by(pixels, at => u16(width - ((at / 2 + 1) * width).ceil_div(256) + at % 2))
+    kernel.draw(edge, levels, from, to, edit fast)
+    plain.draw(edge, levels, from, to, edit slow)
+    if fast != slow { fail Differs { width } }
+  }
+}
