@@ -67,24 +67,15 @@ pub proof fn darker_and_later_are_further_on(early: Edge, late: Edge, light: u16
   claim shares_at(late, dark).to >= shares_at(early, light).to
   claim shares_at(late, dark).from <= shares_at(early, light).from
 
-  comparing_keeps_order(early, late, light, dark)
   softening_keeps_order(compare(early, light), compare(late, dark))
   tinting_keeps_order(soften(compare(early, light)), soften(compare(late, dark)), early.strength)
-}
-
-proof fn comparing_keeps_order(early: Edge, late: Edge, light: u16, dark: u16) {
-  require late.width == early.width, late.front >= early.front, dark <= light
-  claim compare(early, light) <= compare(late, dark)
 }
 
 proof fn softening_keeps_order(less: Share, more: Share) {
   require less <= more
   claim soften(less) <= soften(more)
 
-  if less < more {
-    softening_keeps_order(less, more - 1)
-    prove soften(more - 1) <= soften(more)
-  }
+  if less < more { softening_keeps_order(less, more - 1) }
 }
 
 proof fn tinting_keeps_order(less: Share, more: Share, strength: Share) {

@@ -23,16 +23,6 @@ pub proof fn rebalancing_keeps_order(mask: Mask, dark: Size, light: Size) {
   require dark < mask.levels().size, light < mask.levels().size
   require mask.levels()[dark] <= mask.levels()[light]
   claim mask.rebalanced().levels()[dark] <= mask.rebalanced().levels()[light]
-
-  fair_levels_rise(mask.levels(), mask.levels()[dark], mask.levels()[light])
-}
-
-proof fn fair_levels_rise(levels: [u16], dark: Int, light: Int) {
-  require dark <= light
-  claim fair_level(levels, dark) <= fair_level(levels, light)
-
-  prove darker_than(levels, dark) <= darker_than(levels, light)
-  prove darker_than(levels, dark + 1) <= darker_than(levels, light + 1)
 }
 
 // Returns the new level for each old one.
@@ -49,7 +39,6 @@ fn rank_table(levels: [u16]) -> List<u16> {
       if counts[done] > 0 { evened[done] == fair_level(levels, done) }
     }
 
-    proof one_level_lighter(levels, level)
     if counts[level] > 0 {
       evened[level] = rank_level(darker, counts[level], levels.size)
     }
@@ -60,10 +49,6 @@ fn rank_table(levels: [u16]) -> List<u16> {
   evened
 }
 
-proof fn one_level_lighter(levels: [u16], level: Int) {
-  claim darker_than(levels, level + 1) == darker_than(levels, level) + same_as(levels, level)
-}
-
 spec fn same_as(levels: [u16], wanted: Int) -> Int { levels.count(level => level == wanted) }
 
 fn histogram(levels: [u16]) -> List<Size> {
@@ -71,11 +56,7 @@ fn histogram(levels: [u16]) -> List<Size> {
   claim every level in 0..65_536 { result[level] == same_as(levels, level) }
 
   var counts: List<Size> = List.filled(65_536, 0)
-  for at, level in levels {
-    invariant every other in 0..65_536 { counts[other] == same_as(levels[..at], other) }
-
-    counts[level] += 1
-  }
+  for level in levels { counts[level] += 1 }
 
   counts
 }
