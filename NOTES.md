@@ -11,3 +11,11 @@
 4. Darker pixels change first, and no pixel turns back while a transition runs forward.
 5. A rebalanced mask spreads at an even pace, in the order that the artist drew.
 6. However the reader clicks, the screen comes to rest on a whole scene, and it's the one they asked for.
+
+## Other rules
+- A player remembers one transition. Reversing twice heads for the new scene again, and going further back in the story is a `go_to`.
+- Reversing an interruption takes the time already played, and then the transition's whole length again to reach the scene that was clicked past. Once it has come to rest, it plays directly between the two scenes.
+- All four channels are blended as they're stored, with no gamma conversion. Scenes with transparency should be premultiplied, and a tint is opaque.
+- A soft edge has to enter and leave the picture, so even a rebalanced mask eases in and out by its softness.
+- A blend has 256 steps, and a mask has 65,536 levels.
+- Resizing is bilinear, so shrinking a mask to less than half skips some of its pixels.

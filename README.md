@@ -1,3 +1,89 @@
 # transitions
 
-A Stet package that makes wipes, irises and ink-bleed dissolves between illustrated scenes from gray masks, with transitions that readers can skip or reverse.
+A Stet package that makes wipes, irises and ink-bleed dissolves between illustrated scenes from gray masks, with transitions that readers can skip or reverse. It takes pixels and returns pixels. Your program decodes the pictures, keeps the time and shows the frames.
+
+Add it with `stet add PATH/TO/THIS/FOLDER story/transitions`.
+
+```stet
+import story/transitions { Color, Extent, Mask, Picture, Player, Style, Tint }
+
+fn main() {
+  screen = Extent(1280, 720)
+  garden = Picture.filled(screen, Color { red: 90, green: 160, blue: 80 })
+  attic = Picture.filled(screen, Color { red: 120, green: 80, blue: 50 })
+  ink = Style { softness: 0.3, tint: Tint { color: Color { red: 16, green: 12, blue: 40 } } }
+
+  var player = Player(garden)
+  player.go_to(attic, Mask.ink(screen), 1.5s, ink)
+  while player.is_playing() {
+    player.advance(100ms)  // The time since your last frame.
+    Console.print("{player.frame.rgba()[..4]}")  // Show all of these bytes instead.
+  }
+}
+```
+
+## Scenes
+`Picture.of_rgba(extent, bytes)` takes four bytes for each pixel, in rows from the top left, and `rgba()` gives them back. Copies of a Picture or a Mask share their pixels, so they're cheap. Both scenes and the mask have to be the same size, or the call fails with a `Problem`.
+
+## Masks
+Darker pixels change first. Make masks while a chapter loads, and reuse them.
+
+| Call | What it makes |
+|-|-|
+| `Mask.of_gray8(extent, bytes)`, `Mask.of_gray16(extent, levels)` | An artist's mask |
+| `Mask.sweep(extent, degrees)` | A straight wipe. 0 goes right, and 90 goes down |
+| `Mask.circle(extent)`, `Mask.circle_at(extent, x, y)` | An opening iris |
+| `Mask.blinds(extent, slats, degrees)` | Slats that are all wiped at once |
+| `Mask.ink(extent, seed, drops)` | Drops of ink that bleed outward |
+| `Mask.paper(extent, seed)` | A grain to mix into any mask, for a ragged edge |
+| `a.darkest(b)`, `a.lightest(b)` | Each pixel goes with the earlier or the later mask |
+| `a.mixed(b, share)` | A weighted average |
+| `a.inverted()` | The opposite order, such as a closing iris |
+| `a.resized(extent)` | The mask, stretched to fit |
+| `a.rebalanced()` | The same order at an even pace. Pixels of one gray still change together |
+| `a.rebalanced_by(b)` | The same, but pixels of one gray go in b's order. Use it on masks painted in flat tones |
+
+A `Style` sets the edge's `softness`, from 0.0 to 1.0, and may have a `tint` that pixels pass through as they change.
+
+## Playing
+| A Player's | What it does |
+|-|-|
+| `go_to(scene, mask, length, style)` | Starts a transition from the picture on screen, even in the middle of another |
+| `advance(elapsed)` | Lets time pass, and updates `frame` |
+| `skip()` | Jumps to the end |
+| `reverse()` | Plays the latest transition the other way, even if it has ended |
+| `frame`, `scene()`, `is_playing()` | The picture on screen, the scene that it's heading for, and whether it's still moving |
+
+To scrub, or to apply your own easing, use `Transition(from, to, mask, style)`. Its `frame(progress)` returns any moment from 0.0 to 1.0, and `draw(progress, edit rgba)` writes it into your own buffer. A progress outside that range, or a negative time, is the caller's bug, and panics.
+
+## The demo
+    stet build demo/main.stet -o tmp/demo && tmp/demo
+
+That saves seven animated PNGs in transitions-demo/, which a web browser plays. They're uncompressed, and take 110 MB. demo/main.stet has the recipe for each.
+
+## Speed
+    stet build bench/main.stet -o tmp/bench && tmp/bench
+
+| On one core of a shared Xeon, with AVX2 | 1920x1080 | 3840x2160 |
+|-|-:|-:|
+| A player's frame of a wipe | 0.6 ms | 5 ms |
+| A player's frame of ink | 1.5 ms | 9 ms |
+| A frame in which every pixel is blended | 3 ms | 13 ms |
+| `rebalanced` | 10 ms | 20 ms |
+| `Mask.ink` | 120 ms | 360 ms |
+| `rebalanced_by` | 190 ms | 540 ms |
+
+## What's proved, and what's tested
+These are proved for every call that returns. Freedom from panics isn't proved, and some sizes and ranges are checked at run time.
+- `Transition.frame` is exactly the old scene at 0.0, and exactly the new one at 1.0.
+- Clicking ahead or reversing leaves the picture on screen as it was, and a new transition's first frame is that picture.
+- A player at rest shows exactly the scene that was last asked for, or after a reversal the one before it. Skipping brings it to rest, and a refused `go_to` changes nothing.
+- In the plain version (src/plain.stet), a darker pixel is never behind a lighter one, and no pixel turns back as the edge moves on. No channel is brighter or darker than all of the two scenes and the tint.
+- `rebalanced` gives each pixel the level of its rank in the picture, and never puts a lighter pixel before a darker one.
+- `Transition.draw` never allocates.
+
+These are only tested:
+- SIMD frames match the plain version byte for byte. That covers `draw`, including its first and last frames, and the frames that `advance` draws. The tests try every edge width, every number of leftover pixels, generated styles and clicks, and a full screen.
+- The edge never moves back as the progress grows, and a player finishes on time.
+- A rebalanced mask's hard edge is off an even pace by at most half of its largest area of one gray.
+- The built-in masks, combining, resizing and `rebalanced_by`.
