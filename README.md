@@ -17,7 +17,7 @@ fn main() {
   player.go_to(attic, Mask.ink(screen), 1.5s, ink)
   while player.is_playing() {
     player.advance(100ms)  // The time since your last frame.
-    Console.print("{player.frame.rgba()[..4]}")  // Show all of these bytes instead.
+    Console.print("{player.frame.rgba().size} bytes to show")  // Put them on your screen here.
   }
 }
 ```
