@@ -13,7 +13,7 @@ fn matches_plain(edge: Edge, levels: [u16], from: [u8], to: [u8]) -> Bool {
 
 test "any edge matches the plain version" (edge: Edge, count: u8, seed: u32, is_smooth: Bool) {
   var rng = random.new(seed)
-  var levels = List.filled_by(Int(count) + strip, _ => u16(rng.below(65_536)))
+  var levels = List.filled_by(Int(count) + 2 * strip, _ => u16(rng.below(65_536)))
   if is_smooth { levels.sort() }
   expect matches_plain(edge, levels, rng.bytes(levels.size * 4), rng.bytes(levels.size * 4))
 }
@@ -21,7 +21,7 @@ test "any edge matches the plain version" (edge: Edge, count: u8, seed: u32, is_
 test "every length matches, whatever is left over after the strips" {
   var rng = random.new(1)
   edge = Edge { front: 60_000, width: 50_000, tint: teal, strength: 200 }
-  for count in 0..=2 * strip + 1 {
+  for count in 0..=4 * strip + 1 {
     levels = List.filled_by(count, _ => u16(rng.below(65_536)))
     expect matches_plain(edge, levels, rng.bytes(count * 4), rng.bytes(count * 4))
   }
@@ -42,10 +42,18 @@ test "one odd pixel stops its strip from being copied" {
 test "every phase matches with the brightest colors, where a lane is nearest to overflowing" {
   tint = Color { red: 255, green: 255, blue: 0 }
   edge = Edge { front: 256, width: 256, tint, strength: each(0, 1, 127, 255, 256) }
-  levels = List.filled_by(5 * strip, at => u16(at))
+  levels = List.filled_by(320, at => u16(at))
   from = List.filled(levels.size * 4, u8(255))
   to = List.filled_by(levels.size * 4, at => if at % 4 == 1 { u8(0) } else { 255 })
   expect matches_plain(edge, levels, from, to)
+}
+
+test "a whole share gives back every byte, whatever the other scene has" {
+  edge = Edge { front: 1000, width: 10, tint: teal, strength: each(0, 256) }
+  levels = List.filled_by(512, at => if at % 2 == 0 { u16(0) } else { 2000 })
+  ramp = List.filled_by(levels.size * 4, at => u8(at / 8))
+  flat = List.filled(ramp.size, u8(each(0, 127, 128, 255)))
+  expect matches_plain(edge, levels, ramp, flat) and matches_plain(edge, levels, flat, ramp)
 }
 
 // Tries the depths on both sides of each step up in the quotient.

@@ -128,7 +128,7 @@ test "however the reader clicks, nothing jumps and the right scene stays" (click
   expect player.frame == scene(wanted) and not player.is_playing()
 }
 
-// Each row is one of the kernel's strips, so that most of them are skipped in each frame.
+// Each row is two of the kernel's strips, so that most of them are skipped in each frame.
 test "no strip goes stale as time crosses an interruption, either way" {
   extent = Extent(64, 8)
   down = Mask.sweep(extent, 90.0)

@@ -6,7 +6,7 @@ import ./picture { Extent, Picture }
 import ./plain
 import ./transition { Transition }
 
-// This is two of the kernel's strips, and some pixels left over.
+// This is four of the kernel's strips, and some pixels left over.
 pub const small = Extent { width: 19, height: 7 }
 
 pub fn scene(seed: Int, extent: Extent = small) -> Picture {

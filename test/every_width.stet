@@ -16,11 +16,13 @@ fn main() {
   to = List.filled(pixels * 4, u8(255))
   var fast = List.filled(pixels * 4, u8(0)), slow = List.filled(pixels * 4, u8(0))
   for width in 1..=65_535 {
-    edge = Edge { front: width, width, tint: teal, strength: width % 257 }
     levels =
       List.filled_by(pixels, at => u16(width - ((at / 2 + 1) * width).ceil_div(256) + at % 2))
-    kernel.draw(edge, levels, from, to, edit fast)
-    plain.draw(edge, levels, from, to, edit slow)
-    if fast != slow { fail Differs { width } }
+    for strength in [0, width % 257] {
+      edge = Edge { front: width, width, tint: teal, strength }
+      kernel.draw(edge, levels, from, to, edit fast)
+      plain.draw(edge, levels, from, to, edit slow)
+      if fast != slow { fail Differs { width } }
+    }
   }
 }
