@@ -4,7 +4,7 @@ part of mask
 
 // The opposite order, which turns an opening iris into a closing one.
 pub fn Mask.inverted(self) -> Mask {
-  Mask { extent: @extent, grays: Frozen.of(@levels().map(level => white - level)) }
+  Mask.outlined(@extent, @levels().map(level => white - level))
 }
 
 // Each pixel changes as soon as either mask would change it.
@@ -28,7 +28,7 @@ simd fn Mask.combined(self, other: Mask, combine: pure fn(u16, u16) -> u16) -> M
   var grays = copy @levels()
   others = other.levels()
   for at in 0..grays.size { grays[at] = combine(grays[at], others[at]) }
-  Mask { extent: @extent, grays: Frozen.of(grays) }
+  Mask.outlined(@extent, grays)
 }
 
 // Stretches an artist's mask to fit the screen, by bilinear sampling.
@@ -47,7 +47,7 @@ pub fn Mask.resized(self, extent: Extent) -> Mask {
     }
   }
 
-  Mask { extent, grays: Frozen.of(grays) }
+  Mask.outlined(extent, grays)
 }
 
 fn Mask.row(self, y: Size) -> [u16] { @levels()[y * @extent.width..(y + 1) * @extent.width] }

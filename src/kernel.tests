@@ -1,12 +1,11 @@
 import random
-import ./edge { Width }
 import ./picture { Color }
 
 const teal = Color { red: 0, green: 131, blue: 255 }
 
 fn matches_plain(edge: Edge, levels: [u16], from: [u8], to: [u8]) -> Bool {
   var fast = List.filled(from.size, u8(1)), slow = List.filled(from.size, u8(2))
-  draw(edge, levels, from, to, edit fast)
+  draw(edge, Sources { levels, blocks: outline.of(levels), from, to }, edit fast)
   plain.draw(edge, levels, from, to, edit slow)
   fast == slow
 }
@@ -76,6 +75,14 @@ test "dividing is exact around each power of two" {
   expect divides_exactly(65_535)
 }
 
+fn redraws(edge: Edge, shown: Front, levels: [u16], from: [u8], to: [u8]) -> Bool {
+  var fast = List.filled(from.size, u8(0)), slow = List.filled(from.size, u8(0))
+  plain.draw(Edge { ..edge, front: shown }, levels, from, to, edit fast)
+  draw_in_parallel(edge, Sources { levels, blocks: outline.of(levels), from, to }, edit fast, shown)
+  plain.draw(edge, levels, from, to, edit slow)
+  fast == slow
+}
+
 test "redrawing from any other front leaves nothing stale" {
   var rng = random.new(2)
   levels = List.filled_by(3 * strip + 1, at => [u16(0), 2, 65_535, 1][at / strip])
@@ -85,11 +92,38 @@ test "redrawing from any other front leaves nothing stale" {
   for shown in fronts {
     for front in fronts {
       edge = Edge { front, width: 2, tint: teal, strength: 100 }
-      var fast = List.filled(from.size, u8(0)), slow = List.filled(from.size, u8(0))
-      plain.draw(Edge { ..edge, front: shown }, levels, from, to, edit fast)
-      draw(edge, levels, from, to, edit fast, shown)
-      plain.draw(edge, levels, from, to, edit slow)
-      expect fast == slow
+      expect redraws(edge, shown, levels, from, to)
     }
   }
+}
+
+test "redrawing a generated edge leaves nothing stale" (edge: Edge, shown: Front, seed: u32) {
+  var rng = random.new(seed)
+
+  // Each strip is flat, and lies near one of the places where a strip changes sides.
+  lead = edge.width * 10 / 256
+  places = [edge.front - lead, edge.front - edge.width, shown - lead, shown - edge.width]
+  grays = List.filled_by(70, _ => u16((places[rng.below(4)] + rng.below(5) - 2).clamp(0, white)))
+  levels = List.filled_by(grays.size * strip, at => grays[at / strip])
+  expect redraws(edge, shown, levels, rng.bytes(levels.size * 4), rng.bytes(levels.size * 4))
+}
+
+test "a strip is blended from the first level that softening leaves anything of" {
+  levels = List.filled(strip, u16(256))
+  for front in 256..=560 {
+    edge = Edge { front, width: 300, tint: teal, strength: 0 }
+    expect matches_plain(
+      edge,
+      levels,
+      List.filled(strip * 4, u8(0)),
+      List.filled(strip * 4, u8(255)),
+    )
+  }
+}
+
+test "a picture of several batches matches" {
+  var rng = random.new(3)
+  levels = List.filled_by(batch_size + block_size + strip + 1, at => u16(at * 13 % 65_536))
+  edge = Edge { front: 70_000, width: 20_000, tint: teal, strength: 100 }
+  expect redraws(edge, 50_000, levels, rng.bytes(levels.size * 4), rng.bytes(levels.size * 4))
 }

@@ -5,6 +5,7 @@ part combining, ink, rebalancing, shapes
 import random
 import shading { noise, vec2 }
 import ./edge { Fraction }
+import ./outline { Block, block_size }
 import ./picture { Extent, Problem, Side }
 
 // The level of the pixels that change last. Masks have 16 bits, since with 8 a sweep across a wide
@@ -12,8 +13,9 @@ import ./picture { Extent, Problem, Side }
 pub const white = 65_535
 
 // Darker pixels change first. Copies of a Mask share their levels.
-pub type Mask { pub readonly extent: Extent, grays: Frozen<List<u16>> }
+pub type Mask { pub readonly extent: Extent, grays: Frozen<List<u16>>, blocks: Frozen<List<Block>> }
   where grays.value.size == extent.area()
+    and blocks.value.size == extent.area().ceil_div(block_size)
 
 pub Mask is Equal
 
@@ -27,8 +29,18 @@ pub fn Mask.of_gray16(extent: Extent, take grays: List<u16>) -> Mask fails Probl
   claim if succeeds { result.extent == extent and result.levels() == old grays }
 
   if grays.size != extent.area() { fail :wrong_length(extent.area(), grays.size) }
-  Mask { extent, grays: Frozen.of(grays) }
+  Mask.outlined(extent, grays)
 }
 
 // Each pixel's level, from 0 for black to 65,535 for white.
 pub fn Mask.levels(self) -> [u16] { @grays.value }
+
+internal fn Mask.outline(self) -> [Block] { @blocks.value }
+
+fn Mask.outlined(extent: Extent, take grays: List<u16>) -> Mask {
+  require grays.size == extent.area()
+  claim result.extent == extent and result.levels() == old grays
+
+  blocks = outline.of(grays)
+  Mask { extent, grays: Frozen.of(grays), blocks: Frozen.of(blocks) }
+}

@@ -9,7 +9,7 @@ pub fn Mask.rebalanced(self) -> Mask {
   claim every at, level in @levels() { result.levels()[at] == fair_level(@levels(), level) }
 
   evened = rank_table(@levels())
-  Mask { extent: @extent, grays: Frozen.of(@levels().map(level => evened[level])) }
+  Mask.outlined(@extent, @levels().map(level => evened[level]))
 }
 
 // The part of the picture that's darker than a level, plus half of the part that's the same.
@@ -84,7 +84,7 @@ pub fn Mask.rebalanced_by(self, tie_breaker: Mask) -> Mask fails Problem {
     darker += tied.size
   }
 
-  Mask { extent: @extent, grays: Frozen.of(grays) }
+  Mask.outlined(@extent, grays)
 }
 
 data Ranked { at: Size, key: u32 }

@@ -64,5 +64,5 @@ simd fn shaded(extent: Extent, shade: pure fn(F64, F64) -> F64) -> Mask {
     }
   }
 
-  Mask { extent, grays: Frozen.of(grays) }
+  Mask.outlined(extent, grays)
 }

@@ -49,9 +49,7 @@ pub fn Transition.frame(self, progress: Fraction) -> Picture {
 internal fn Transition.update(self, edit frame: Picture, shown: Fraction, progress: Fraction) {
   edge = @style.edge_at(progress)
   shown_front = @style.edge_at(shown).front
-  frame.paint((edit rgba) => {
-    kernel.draw(edge, @mask.levels(), @from.rgba(), @to.rgba(), edit rgba, shown_front)
-  })
+  frame.paint((edit rgba) => kernel.draw_in_parallel(edge, @sources(), edit rgba, shown_front))
 }
 
 // Writes a frame into the caller's own RGBA buffer, without allocating.
@@ -59,5 +57,14 @@ pub fn Transition.draw(self, progress: Fraction, edit rgba: [u8]) fails Problem 
   claim never allocates
 
   if rgba.size != @from.rgba().size { fail :wrong_length(@from.rgba().size, rgba.size) }
-  kernel.draw(@style.edge_at(progress), @mask.levels(), @from.rgba(), @to.rgba(), edit rgba)
+  kernel.draw(@style.edge_at(progress), @sources(), edit rgba)
+}
+
+fn Transition.sources(self) -> kernel.Sources {
+  kernel.Sources {
+    levels: @mask.levels(),
+    blocks: @mask.outline(),
+    from: @from.rgba(),
+    to: @to.rgba(),
+  }
 }

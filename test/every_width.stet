@@ -3,6 +3,7 @@
 
 import ../src/edge { Edge }
 import ../src/kernel
+import ../src/outline
 import ../src/picture { Color }
 import ../src/plain
 
@@ -20,7 +21,7 @@ fn main() {
       List.filled_by(pixels, at => u16(width - ((at / 2 + 1) * width).ceil_div(256) + at % 2))
     for strength in [0, width % 257] {
       edge = Edge { front: width, width, tint: teal, strength }
-      kernel.draw(edge, levels, from, to, edit fast)
+      kernel.draw(edge, kernel.Sources { levels, blocks: outline.of(levels), from, to }, edit fast)
       plain.draw(edge, levels, from, to, edit slow)
       if fast != slow { fail Differs { width } }
     }
