@@ -14,6 +14,11 @@ pub type Player {
 
   // The latest change of scene. It's kept after it ends, so that the reader can still reverse it.
   trip: Trip? = none,
+
+  // When a transition ends, `frame` shares its scene's pixels. This keeps the ones that it was
+  // drawn in, which are then the same, so that the next transition can start without copying a
+  // picture.
+  canvas: Picture? = none,
 }
   claim if @trip is some(trip) { @frame.extent == trip.whole.from.extent }
 
@@ -80,14 +85,16 @@ pub fn Player.advance(edit self, elapsed: Span) {
   if not trip.is_moving { return }
   if elapsed >= trip.time_left() { return @skip() }
 
-  shown = trip.progress()
-  was_before_click = trip.is_before_click()
-  trip.time = if trip.is_forward { trip.time + elapsed } else { trip.time - elapsed }
-  if trip.is_before_click() == was_before_click {
-    trip.leg().update(edit @frame, shown, trip.progress())
-  } else {
+  time = if trip.is_forward { trip.time + elapsed } else { trip.time - elapsed }
+  if @canvas.take() is some(canvas) {
+    @frame = canvas
+  } else if not trip.is_between_pictures() {
+    trip.time = time
     @frame = trip.leg().frame(trip.progress())
+    return
   }
+
+  trip.play_to(time, edit @frame)
 }
 
 // Jumps to the end of the transition, in whichever direction it's going.
@@ -96,6 +103,13 @@ pub fn Player.skip(edit self) {
   claim @other_scene() == (old self).other_scene()
 
   edit trip = @trip else return
+  if trip.is_between_pictures() {
+    trip.play_to(trip.end(), edit @frame)
+    @canvas = @frame
+  } else if trip.is_moving {
+    @canvas = none
+  }
+
   @frame = trip.goal()
   trip.is_moving = false
 
@@ -119,9 +133,30 @@ fn Trip.goal(self) -> Picture {
   if @is_forward { @whole.to } else { @whole.from }
 }
 
+// The time at which the trip reaches its goal.
+fn Trip.end(self) -> Duration {
+  if @is_forward { return @length }
+  if @interrupted is none { 0s } else { 0s - @length }
+}
+
 fn Trip.time_left(self) -> Duration {
-  if @is_forward { return @length - @time }
-  if @interrupted is none { @time } else { @time + @length }
+  if @is_forward { @end() - @time } else { @time - @end() }
+}
+
+fn Trip.is_between_pictures(self) -> Bool { @time != 0s and @time != @length }
+
+// Moves to another time, and turns the frame for this one into the frame for that.
+fn Trip.play_to(edit self, time: Duration, edit frame: Picture) {
+  var shown = @progress()
+  if (time < 0s) != @is_before_click() {
+    // One leg ends on the picture that the other starts from.
+    at_click = if @is_before_click() { 1.0 } else { 0.0 }
+    @leg().update(edit frame, shown, at_click)
+    shown = 1.0 - at_click
+  }
+
+  @time = time
+  @leg().update(edit frame, shown, @progress())
 }
 
 fn Trip.is_before_click(self) -> Bool { @time < 0s }

@@ -117,6 +117,7 @@ test "however the reader clicks, nothing jumps and the right scene stays" (click
       expect player.frame.rgba() == plain_frame(trip.leg(), trip.progress())
     }
 
+    if player.canvas is some(canvas) { expect canvas == player.frame }
     if not player.is_playing() {
       expect player.frame == scene(wanted)
     } else if click is not :wait(_) {
@@ -150,4 +151,37 @@ test "no strip goes stale as time crosses an interruption, either way" {
 
   // A frame that the caller keeps is never drawn over.
   expect on_screen.rgba() == kept
+}
+
+test "whatever came before, a transition draws over the right picture" {
+  extent = Extent(64, 8)
+  down = Mask.sweep(extent, 90.0)
+  var player = Player(scene(0, extent))
+  player.go_to(scene(1, extent), down, 1s, inky)
+  player.advance(each(0s, 400ms, 1s))
+  player.go_to(scene(2, extent), down, 1s, inky)
+  if each(false, true) { player.advance(each(0s, 300ms, 1s)) }
+  if each(false, true) { player.reverse() }
+  if each(false, true) { player.advance(each(300ms, 500ms)) }
+  for _ in 0..each(0, 1, 2) { player.skip() }
+
+  on_screen = player.frame
+  player.go_to(scene(3, extent), down, 1s, inky)
+  player.advance(250ms)
+  expect player.frame.rgba()
+    == plain_frame(Transition(on_screen, scene(3, extent), down, inky), 0.25)
+}
+
+test "an endless transition can be skipped either way" {
+  var player = halfway()
+  player.go_to(scene(3), speckles(1), Duration.from_ms(Int.max_value()), inky)
+  player.advance(1h)
+  if each(false, true) {
+    player.reverse()
+    player.advance(each(0s, 2h))
+  }
+
+  goal = player.scene()
+  player.skip()
+  expect player.frame == goal and player.canvas == goal
 }

@@ -40,9 +40,11 @@ pub fn Transition.frame(self, progress: Fraction) -> Picture {
   if progress == 0.0 { return @from }
   if progress == 1.0 { return @to }
 
-  var frame = @from
-  @update(edit frame, 0.0, progress)
-  frame
+  edge = @style.edge_at(progress)
+  Picture.painted(
+    @from.extent,
+    (edit rgba) => kernel.draw_in_parallel(edge, @sources(), edit rgba, none),
+  )
 }
 
 // Turns this transition's frame for the moment `shown` into the one for `progress`.
