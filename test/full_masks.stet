@@ -1,0 +1,40 @@
+// Compares each kind of mask with its plain version, at sizes that are shared between cores. The
+// sides are odd, so that rows, vectors and bands don't line up.
+
+import random
+import transitions { Extent, Mask }
+import ../src/plain_masks as plain
+
+data WrongMask { kind: Text, extent: Extent }
+
+fn check(kind: Str, mask: Mask, expected: [u16]) {
+  if mask.levels() != expected { fail WrongMask { kind, extent: mask.extent } }
+}
+
+fn main() {
+  var rng = random.new(1)
+  for extent in [Extent(1921, 1081), Extent(701, 1003), Extent(100_003, 3), Extent(1, 300_007)] {
+    seed = rng.below(1000)
+    paper = Mask.paper(extent, seed)
+    check("paper", paper, plain.paper(extent, seed))
+    check("ink", Mask.ink(extent, seed, 12), plain.ink(extent, seed, 12))
+    check("blinds", Mask.blinds(extent, 12, 200.0), plain.blinds(extent, 12, 200.0))
+    iris = Mask.circle_at(extent, 1300, 400)
+    check("iris", iris, plain.circle(extent, 1300.5, 400.5))
+    check("inverted", iris.inverted(), iris.levels().map(level => 65_535 - level))
+    check("mixed", iris.mixed(paper, 0.4), plain.mixed(iris.levels(), paper.levels(), 0.4))
+    check("rebalanced", paper.rebalanced(), plain.rebalanced_by(paper.levels(), paper.levels()))
+
+    artboard = Extent(1280, 720)
+    grays = Mask.paper(artboard, seed).levels().map(level => u8(level >> 12) * 17)
+    tones = Mask.of_gray8(artboard, grays)
+    flat = tones.resized(extent)
+    check("resized", flat, plain.resized(tones.levels(), artboard, extent))
+    check(
+      "flat tones",
+      flat.rebalanced_by(paper),
+      plain.rebalanced_by(flat.levels(), paper.levels()),
+    )
+    check("few ties", paper.rebalanced_by(iris), plain.rebalanced_by(paper.levels(), iris.levels()))
+  }
+}
