@@ -4,6 +4,7 @@ part combining, ink, rebalancing, shapes
 
 import random
 import shading { noise, vec2 }
+import cpu/simd512
 import ./edge { Fraction }
 import ./outline { Block, block_size }
 import ./picture { Extent, Problem, Side }
@@ -43,4 +44,17 @@ fn Mask.outlined(extent: Extent, take grays: List<u16>) -> Mask {
 
   blocks = outline.of(grays)
   Mask { extent, grays: Frozen.of(grays), blocks: Frozen.of(blocks) }
+}
+
+// Makes a mask's levels on all cores. `fill` gets some whole rows, and the number of the first.
+fn in_bands(extent: Extent, fill: pure fn(Size, edit [u16])) -> List<u16> {
+  claim result.size == extent.area()
+
+  rows = 16_384.ceil_div(extent.width).round_up(16)
+  var grays = List.filled(extent.area(), u16(0))
+  grays.parallel_chunks(
+    rows * extent.width,
+    (start, edit band) => fill(start / extent.width, edit band),
+  )
+  grays
 }

@@ -55,14 +55,19 @@ fn direction(degrees: Degrees) -> (F64, F64) {
 }
 
 // Asks for the shade at each pixel's center, from 0.0 for black to 1.0 for white.
-simd fn shaded(extent: Extent, shade: pure fn(F64, F64) -> F64) -> Mask {
-  var grays = List.filled(extent.area(), u16(0))
-  for y in 0..extent.height {
-    edit row = grays[y * extent.width..(y + 1) * extent.width]
-    for x in 0..row.size {
-      row[x] = u16((shade(F64(x) + 0.5, F64(y) + 0.5) * 65_536.0).to_int_clamped(0, white))
-    }
-  }
-
-  Mask.outlined(extent, grays)
+fn shaded(extent: Extent, shade: pure fn(F64, F64) -> F64) -> Mask {
+  Mask.outlined(
+    extent,
+    in_bands(extent, (top, edit band) => shade_band(extent.width, top, edit band, shade)),
+  )
 }
+
+simd fn shade_band(width: Side, top: Size, edit band: [u16], shade: pure fn(F64, F64) -> F64) {
+  simd512.enable()
+  for y in 0..band.size / width {
+    edit row = band.chunk(y, width)
+    for x in 0..width { row[x] = level_of(shade(F64(x) + 0.5, F64(top + y) + 0.5)) }
+  }
+}
+
+inline fn level_of(shade: F64) -> u16 { u16((shade * 65_536.0).to_int_clamped(0, white)) }
