@@ -5,44 +5,148 @@ part of mask
 // Cloudy blotches with a fine grain, like the way that paper takes up water. Mix a little into any
 // mask to make its edge bleed. A seed always gives the same pattern, scaled to the picture.
 pub fn Mask.paper(extent: Extent, seed: Int = 0) -> Mask {
-  var rng = random.new(seed)
-  origin = vec2(F32(rng.float() * 100.0), F32(rng.float() * 100.0))
-  scale = blotches_across / F64(max(extent.width, extent.height))
-  shaded(extent, (x, y) => F64(grain(origin.x + F32(x * scale), origin.y + F32(y * scale))))
+  paper = Paper.of(extent, seed)
+  Mask.outlined(
+    extent,
+    in_tiles(extent, (left, top, edit tile) => paper.shade(left, top, edit tile)),
+  )
+}
+
+// Paper and ink are made a square at a time, and each row of a square is one vector.
+const side = 16
+
+type Tile = [[u16; side]; side]
+
+// `fill` gets a tile's left and top. Tiles may hang over the picture's edge.
+fn in_tiles(extent: Extent, fill: pure fn(Size, Size, edit Tile)) -> List<u16> {
+  claim result.size == extent.area()
+
+  in_bands(extent, (top, edit band) => {
+    var tile = [[u16(0); side]; side]
+    rows = band.size / extent.width
+    for y in 0..rows by side {
+      for x in 0..extent.width by side {
+        fill(x, top + y, edit tile)
+        for row in 0..min(side, rows - y) {
+          at = (y + row) * extent.width + x
+          if x + side <= extent.width {
+            band[at..at + side].copy_from(tile[row])
+          } else {
+            band[at..at + extent.width - x].copy_from(tile[row][..extent.width - x])
+          }
+        }
+      }
+    }
+  })
 }
 
 const blotches_across = 7.0
 
+data Paper { origin: Vec2, scale: F64 }
+
+fn Paper.of(extent: Extent, seed: Int) -> Paper {
+  var rng = random.new(seed)
+  origin = vec2(F32(rng.float() * 100.0), F32(rng.float() * 100.0))
+  Paper { origin, scale: blotches_across / F64(max(extent.width, extent.height)) }
+}
+
+const centers: [F64; side] = [
+  0.5, 1.5, 2.5, 3.5, 4.5, 5.5, 6.5, 7.5, 8.5, 9.5, 10.5, 11.5, 12.5, 13.5, 14.5, 15.5,
+]
+
 // Each layer of noise is finer and fainter than the last, and is turned so that no grid shows.
-inline fn grain(x: F32, y: F32) -> F32 {
-  var across = x, down = y, weight = F32(1), sum = F32(0), total_weight = F32(0)
-  for _ in 0..7 {
-    (across, down) = (0.8 * across - 0.6 * down, 0.6 * across + 0.8 * down)
-    sum += weight * noise(vec2(across, down))
-    total_weight += weight
-    (across, down, weight) = (across * 2.0, down * 2.0, weight * 0.62)
+simd fn Paper.shade(self, left: Size, top: Size, edit tile: Tile) {
+  simd512.enable()
+  var xs = [F32(0); side], ys = [F32(0); side]
+  for k in 0..side { xs[k] = @origin.x + F32((F64(left) + centers[k]) * @scale) }
+  for k in 0..side { ys[k] = @origin.y + F32((F64(top) + centers[k]) * @scale) }
+
+  var across = [F32(0); side * side], down = [F32(0); side * side], sums = [F32(0); side * side]
+  for y in 0..side {
+    for k in 0..side { (across[y * side + k], down[y * side + k]) = (xs[k], ys[y]) }
   }
 
-  sum / total_weight
+  var weight = F32(1), total_weight = F32(0)
+  for _ in 0..7 {
+    for y in 0..side {
+      for k in 0..side {
+        at = y * side + k
+        place = vec2(0.8 * across[at] - 0.6 * down[at], 0.6 * across[at] + 0.8 * down[at])
+        sums[at] += weight * noise(place)
+        (across[at], down[at]) = (place.x * 2.0, place.y * 2.0)
+      }
+    }
+
+    total_weight += weight
+    weight *= 0.62
+  }
+
+  for y in 0..side {
+    for k in 0..side {
+      tile[y][k] = u16((sums[y * side + k] / total_weight * 65_536.0).to_int_clamped(0, white))
+    }
+  }
 }
 
 // Drops of ink that land one after another, and bleed outward at an even pace until they meet.
 pub fn Mask.ink(extent: Extent, seed: Int = 0, drops: Count = 5) -> Mask {
+  pools = Pools.of(extent, seed, drops)
+  paper = Paper.of(extent, seed)
+  weight = weight_of(0.2)
+  bled = in_tiles(extent, (left, top, edit tile) => {
+    paper.shade(left, top, edit tile)
+    pools.mix_into(left, top, weight, edit tile)
+  })
+
+  Mask.outlined(extent, bled).rebalanced()
+}
+
+data Drop { x: F64, y: F64, delay: F64 }
+
+type Pools { drops: List<Drop>, per_pixel: F64 }
+
+fn Pools.of(extent: Extent, seed: Int, count: Count) -> Pools {
   var rng = random.stream(seed, 1)
-  var across = rng.float(), down = rng.float(), pools = shaded(extent, (_, _) => 1.0)
+  var across = rng.float(), down = rng.float(), drops = List<Drop>()
   width = F64(extent.width)
   height = F64(extent.height)
-  per_pixel = 1.0 / distance(width, height)
-  for drop in 0..drops {
+  for number in 0..count {
     // These steps (the R2 sequence) keep the drops apart, however many there are.
     (across, down) = ((across + 0.754_877_666) % 1.0, (down + 0.569_840_291) % 1.0)
-    center_x = width * (0.1 + 0.8 * across)
-    center_y = height * (0.1 + 0.8 * down)
-    delay = 0.12 * F64(drop) / F64(drops)
-    pool = shaded(extent, (x, y) => delay + distance(x - center_x, y - center_y) * per_pixel)
-    pools = pools.darkest(pool) catch _ { panic("the pools are all one size") }
+    delay = 0.12 * F64(number) / F64(count)
+    drops.push(Drop { x: width * (0.1 + 0.8 * across), y: height * (0.1 + 0.8 * down), delay })
   }
 
-  bled = pools.mixed(Mask.paper(extent, seed), 0.2) catch _ { panic("the paper is that size too") }
-  bled.rebalanced()
+  Pools { drops, per_pixel: 1.0 / distance(width, height) }
+}
+
+inline fn Pools.arrival(self, drop: Drop, x: F64, y: F64) -> F64 {
+  drop.delay + distance(x - drop.x, y - drop.y) * @per_pixel
+}
+
+// Averages the time at which ink reaches each pixel with the paper, which has the given weight.
+simd fn Pools.mix_into(self, left: Size, top: Size, weight: Weight, edit tile: Tile) {
+  simd512.enable()
+  middle_x = F64(left + side / 2)
+  middle_y = F64(top + side / 2)
+  var earliest = F64.infinity()
+  for drop in @drops { earliest = min(earliest, @arrival(drop, middle_x, middle_y)) }
+
+  // No pixel is as much as 11 from the middle, so a drop that's 22 behind there is never first.
+  var arrivals = [[1.0; side]; side]
+  for drop in @drops {
+    if @arrival(drop, middle_x, middle_y) > earliest + 22.0 * @per_pixel { continue }
+    for y in 0..side {
+      for k in 0..side {
+        arrival = @arrival(drop, F64(left) + centers[k], F64(top) + centers[y])
+        arrivals[y][k] = if arrival < arrivals[y][k] { arrival } else { arrivals[y][k] }
+      }
+    }
+  }
+
+  for y in 0..side {
+    for k in 0..side {
+      tile[y][k] = average(level_of(arrivals[y][k]), tile[y][k], weight)
+    }
+  }
 }

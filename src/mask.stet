@@ -3,7 +3,7 @@
 part combining, ink, rebalancing, shapes
 
 import random
-import shading { noise, vec2 }
+import shading { Vec2, noise, vec2 }
 import cpu/simd512
 import ./edge { Fraction }
 import ./outline { Block, block_size }
