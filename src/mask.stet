@@ -1,7 +1,8 @@
 // Gray masks, which say in what order the pixels of a scene change.
 
-part combining, ink, rebalancing, shapes
+part combining, ink, rebalancing, shapes, ties
 
+import parallel
 import random
 import shading { Vec2, noise, vec2 }
 import cpu/simd512

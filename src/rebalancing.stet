@@ -6,10 +6,20 @@ part of mask
 // gray still change together. To spread those out too, use `rebalanced_by`.
 pub fn Mask.rebalanced(self) -> Mask {
   claim result.extent == @extent
-  claim every at, level in @levels() { result.levels()[at] == fair_level(@levels(), level) }
+  tested claim every at, level in @levels() { result.levels()[at] == fair_level(@levels(), level) }
 
   evened = rank_table(@levels())
-  Mask.outlined(@extent, @levels().map(level => evened[level]))
+  grays = in_bands(
+    @extent,
+    (top, edit band) => look_up(evened, @levels()[top * @extent.width..], edit band),
+  )
+  Mask.outlined(@extent, grays)
+}
+
+fn look_up(table: [u16], levels: [u16], edit band: [u16]) {
+  require table.size == 65_536, levels.size >= band.size
+
+  for at in 0..band.size { band[at] = table[levels[at]] }
 }
 
 // The part of the picture that's darker than a level, plus half of the part that's the same.
@@ -29,21 +39,20 @@ pub proof fn rebalancing_keeps_order(mask: Mask, dark: Size, light: Size) {
 fn rank_table(levels: [u16]) -> List<u16> {
   require 1 <= levels.size <= 1 << 46
   claim result.size == 65_536
-  claim every level in levels { result[level] == fair_level(levels, level) }
+  tested claim every level in levels { result[level] == fair_level(levels, level) }
 
-  counts = histogram(levels)
-  var evened = List.filled(65_536, u16(0)), darker: Size = 0
-  for level in 0..65_536 {
-    invariant darker == darker_than(levels, level)
-    invariant every done in 0..level {
-      if counts[done] > 0 { evened[done] == fair_level(levels, done) }
-    }
+  even_out(histogram(levels), 0, levels.size)
+}
 
-    if counts[level] > 0 {
-      evened[level] = rank_level(darker, counts[level], levels.size)
-    }
+// The same, from the counts of some of the picture's pixels, and how many others come before them.
+fn even_out(counts: [Size], before: Size, area: Size) -> List<u16> {
+  require counts.size == 65_536
+  claim result.size == 65_536
 
-    darker += counts[level]
+  var evened = List.filled(65_536, u16(0)), darker = before
+  for level, count in counts {
+    if count > 0 { evened[level] = rank_level(darker, count, area) }
+    darker += count
   }
 
   evened
@@ -52,6 +61,30 @@ fn rank_table(levels: [u16]) -> List<u16> {
 spec fn same_as(levels: [u16], wanted: Int) -> Int { levels.count(level => level == wanted) }
 
 fn histogram(levels: [u16]) -> List<Size> {
+  claim result.size == 65_536
+  claim every level in 0..65_536 { result[level] == same_as(levels, level) }
+
+  size = part_size(levels.size)
+  var parts = parallel.filled_by(
+    levels.size.ceil_div(size),
+    number => tally(levels.chunk_up_to(number, size)),
+  )
+  var counts = parts.pop() else return tally([])
+  for part in parts {
+    for level in 0..65_536 { counts[level] += part[level] }
+  }
+
+  counts
+}
+
+// Each part of a mask is counted on one core, in a table that's too large to want many of.
+fn part_size(area: Size) -> Size {
+  claim result > 0
+
+  max(area.ceil_div(4), 1 << 17)
+}
+
+fn tally(levels: [u16]) -> List<Size> {
   claim result.size == 65_536
   claim every level in 0..65_536 { result[level] == same_as(levels, level) }
 
@@ -67,24 +100,3 @@ fn rank_level(darker: Size, tied: Size, area: Size) -> u16 {
 
   u16((2 * darker + tied) * 32_768 / area)
 }
-
-// Like `rebalanced`, but pixels of one gray change in the order of a second mask. This suits a mask
-// that was painted in a few flat tones.
-pub fn Mask.rebalanced_by(self, tie_breaker: Mask) -> Mask fails Problem {
-  @extent.check_same(tie_breaker.extent)
-  var pixels = List.filled_by(@extent.area(), at => {
-    Ranked { at, key: (u32(@levels()[at]) << 16) | u32(tie_breaker.levels()[at]) }
-  })
-
-  pixels.sort_by_int(pixel => pixel.key)
-  var grays = List.filled(pixels.size, u16(0)), darker: Size = 0
-  for tied in pixels.chunks_by(pixel => pixel.key) {
-    level = rank_level(darker, tied.size, pixels.size)
-    for pixel in tied { grays[pixel.at] = level }
-    darker += tied.size
-  }
-
-  Mask.outlined(@extent, grays)
-}
-
-data Ranked { at: Size, key: u32 }

@@ -1,0 +1,126 @@
+// Rebalances a mask by the order of a second one, without sorting the pixels.
+//
+// Each part of the picture groups its tie breakers by level. Each level's group is then ranked, and
+// the parts collect their ranks in the order in which they handed the tie breakers over.
+
+part of mask
+
+// Like `rebalanced`, but pixels of one gray change in the order of a second mask. This suits a mask
+// that was painted in a few flat tones.
+pub fn Mask.rebalanced_by(self, tie_breaker: Mask) -> Mask fails Problem {
+  @extent.check_same(tie_breaker.extent)
+  area = @extent.area()
+  size = part_size(area)
+
+  // This holds each part's groups, until the new levels take their place.
+  var grays = List.filled(area, u16(0))
+  var ends = List.filled(area.ceil_div(size), List<Size>())
+  parallel.each_index(ends.size, part => {
+    ends[part] = group(
+      @levels().chunk_up_to(part, size),
+      tie_breaker.levels().chunk_up_to(part, size),
+      edit grays.chunk_up_to(part, size),
+    )
+  })
+
+  // A level's pixels have the places from its bound up to the next, with the parts' in order.
+  var bounds = List.filled(65_537, 0)
+  for part_ends in ends {
+    for level in 0..65_536 { bounds[level + 1] += part_ends[level] }
+  }
+
+  var ranks = List.filled(area, u16(0))
+  parallel.parts(edit ranks, bounds, (level, edit tied) => {
+    var at: Size = 0
+    for part, part_ends in ends {
+      members = grays.chunk_up_to(part, size)[start_of(part_ends, level)..part_ends[level]]
+      tied[at..at + members.size].copy_from(members)
+      at += members.size
+    }
+
+    rank_ties(edit tied, bounds[level], area)
+  })
+
+  // From here on, each part's table says where its next pixel of each level is in `ranks`.
+  for level in reverse 0..65_536 {
+    var place = bounds[level]
+    for edit part_ends in ends {
+      count = part_ends[level] - start_of(part_ends, level)
+      part_ends[level] = place
+      place += count
+    }
+  }
+
+  parallel.each_index(ends.size, part => {
+    collect(
+      @levels().chunk_up_to(part, size),
+      ranks,
+      edit ends[part],
+      edit grays.chunk_up_to(part, size),
+    )
+  })
+
+  Mask.outlined(@extent, grays)
+}
+
+// Puts the tie breakers in order of their pixels' levels, and returns where each level's end.
+fn group(levels: [u16], tie_breakers: [u16], edit grouped: [u16]) -> List<Size> {
+  require tie_breakers.size == levels.size, grouped.size == levels.size
+
+  var places = tally(levels), darker: Size = 0
+  for edit place in places { (place, darker) = (darker, darker + place) }
+  for at, level in levels {
+    grouped[places[level]] = tie_breakers[at]
+    places[level] += 1
+  }
+
+  places
+}
+
+fn start_of(ends: [Size], level: Size) -> Size {
+  if level == 0 { 0 } else { ends[level - 1] }
+}
+
+fn collect(levels: [u16], ranks: [u16], edit places: [Size], edit grays: [u16]) {
+  require places.size == 65_536, grays.size == levels.size
+
+  for at, level in levels {
+    grays[at] = ranks[places[level]]
+    places[level] += 1
+  }
+}
+
+// Up to this many, comparing every pair is quicker than walking a table of all the levels.
+const few_ties = 1536
+
+// Replaces the tie breakers of one level's pixels with those pixels' new levels.
+fn rank_ties(edit tied: [u16], darker: Size, area: Size) {
+  if tied.size > few_ties {
+    evened = even_out(tally(tied), darker, area)
+    for edit gray in tied { gray = evened[gray] }
+  } else if tied.size > 0 {
+    rank_by_comparing(edit tied, darker, area)
+  }
+}
+
+simd fn rank_by_comparing(edit tied: [u16], darker: Size, area: Size) {
+  require tied.size <= few_ties
+
+  simd512.enable()
+  grays = copy tied
+  for start in 0..grays.size by 32 {
+    some_grays = grays[start..min(start + 32, grays.size)]
+    var row = [u16(0); 32], below = [u16(0); 32], same = [u16(0); 32]
+    row[..some_grays.size].copy_from(some_grays)
+    for other in grays {
+      for k in 0..32 {
+        below[k] = if other < row[k] { below[k] +% 1 } else { below[k] }
+        same[k] = if other == row[k] { same[k] +% 1 } else { same[k] }
+      }
+    }
+
+    for k in 0..some_grays.size {
+      tied[start + k] = rank_level(darker + below[k], same[k], area)
+    }
+  }
+}
