@@ -2,16 +2,6 @@
 
 part of mask
 
-// Cloudy blotches with a fine grain, like the way that paper takes up water. Mix a little into any
-// mask to make its edge bleed. A seed always gives the same pattern, scaled to the picture.
-pub fn Mask.paper(extent: Extent, seed: Int = 0) -> Mask {
-  paper = Paper.of(extent, seed)
-  Mask.outlined(
-    extent,
-    in_tiles(extent, (left, top, edit tile) => paper.shade(left, top, edit tile)),
-  )
-}
-
 // Paper and ink are made a square at a time, and each row of a square is one vector.
 const side = 16
 
@@ -40,53 +30,9 @@ fn in_tiles(extent: Extent, fill: pure fn(Size, Size, edit Tile)) -> List<u16> {
   })
 }
 
-const blotches_across = 7.0
-
-data Paper { origin: Vec2, scale: F64 }
-
-fn Paper.of(extent: Extent, seed: Int) -> Paper {
-  var rng = random.new(seed)
-  origin = vec2(F32(rng.float() * 100.0), F32(rng.float() * 100.0))
-  Paper { origin, scale: blotches_across / F64(max(extent.width, extent.height)) }
-}
-
 const centers: [F64; side] = [
   0.5, 1.5, 2.5, 3.5, 4.5, 5.5, 6.5, 7.5, 8.5, 9.5, 10.5, 11.5, 12.5, 13.5, 14.5, 15.5,
 ]
-
-// Each layer of noise is finer and fainter than the last, and is turned so that no grid shows.
-simd fn Paper.shade(self, left: Size, top: Size, edit tile: Tile) {
-  simd512.enable()
-  var xs = [F32(0); side], ys = [F32(0); side]
-  for k in 0..side { xs[k] = @origin.x + F32((F64(left) + centers[k]) * @scale) }
-  for k in 0..side { ys[k] = @origin.y + F32((F64(top) + centers[k]) * @scale) }
-
-  var across = [F32(0); side * side], down = [F32(0); side * side], sums = [F32(0); side * side]
-  for y in 0..side {
-    for k in 0..side { (across[y * side + k], down[y * side + k]) = (xs[k], ys[y]) }
-  }
-
-  var weight = F32(1), total_weight = F32(0)
-  for _ in 0..7 {
-    for y in 0..side {
-      for k in 0..side {
-        at = y * side + k
-        place = vec2(0.8 * across[at] - 0.6 * down[at], 0.6 * across[at] + 0.8 * down[at])
-        sums[at] += weight * noise(place)
-        (across[at], down[at]) = (place.x * 2.0, place.y * 2.0)
-      }
-    }
-
-    total_weight += weight
-    weight *= 0.62
-  }
-
-  for y in 0..side {
-    for k in 0..side {
-      tile[y][k] = u16((sums[y * side + k] / total_weight * 65_536.0).to_int_clamped(0, white))
-    }
-  }
-}
 
 // Drops of ink that land one after another, and bleed outward at an even pace until they meet.
 pub fn Mask.ink(extent: Extent, seed: Int = 0, drops: Count = 5) -> Mask {

@@ -1,6 +1,6 @@
 // Gray masks, which say in what order the pixels of a scene change.
 
-part combining, ink, rebalancing, shapes, ties
+part combining, ink, lattice, paper, rebalancing, shapes, ties
 
 import parallel
 import random

@@ -13,6 +13,12 @@ fn check(kind: Str, mask: Mask, expected: [u16]) {
 
 fn main() {
   var rng = random.new(1)
+
+  // Paper's finest layer gets a lattice from 1,265 pixels, and whole tiles from 2,711.
+  for width in [1264, 1265, 2710, 2711] {
+    check("paper", Mask.paper(Extent(width, 600), width), plain.paper(Extent(width, 600), width))
+  }
+
   for extent in [Extent(1921, 1081), Extent(701, 1003), Extent(100_003, 3), Extent(1, 300_007)] {
     seed = rng.below(1000)
     paper = Mask.paper(extent, seed)
