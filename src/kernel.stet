@@ -17,9 +17,11 @@ pub data Sources { levels: [u16], blocks: [Block], from: [u8], to: [u8] }
     and to.size == from.size
     and blocks.size == levels.size.ceil_div(block_size)
 
-// One core takes this many blocks at a time.
-const batch = 16
+// One core takes this many blocks at a time. Any more, and a u16 couldn't number their pixels.
+const batch = 32
 const batch_size = batch * block_size
+
+expect batch_size <= 1 << 16
 
 // If `out` already has this transition's frame for the front `shown`, then the strips that are on
 // the same side of the edge in both frames aren't touched. That saves most of the memory traffic.
@@ -89,25 +91,29 @@ simd fn draw_batch(edge: Edge, ramp: Ramp, sources: Sources, edit out: [u8], sho
     now = sides(block, edge.front, edge.width)
     before = if shown is some(front) { sides(block, front, edge.width) } else { unknown }
 
-    each_strip(
-      present & before.begun & ~now.begun,
-      first,
-      at => copy_strip(sources.from, at, edit out),
-    )
-    each_strip(
-      present & before.unfinished & ~now.unfinished,
-      first,
-      at => copy_strip(sources.to, at, edit out),
-    )
-    each_strip(present & now.begun & now.unfinished, first, at => {
-      starts[count] = u16(at)
-      count += 1
-    })
+    var to_blend = present & now.begun & now.unfinished
+    undone = present & before.begun & ~now.begun
+    finished = present & before.unfinished & ~now.unfinished
+    if (undone | finished).count_ones() <= few_copies {
+      to_blend |= undone | finished
+    } else {
+      copy_strips(undone, first, sources.from, edit out)
+      copy_strips(finished, first, sources.to, edit out)
+    }
+
+    if to_blend != 0 {
+      count += list_strips(to_blend, first, edit starts[count..count + 64])
+    }
   }
 
+  // What follows the last strip is read ahead, so it has to be inside the picture.
+  starts[count] = 0
   if count > 0 { blend(ramp, starts[..count + lookahead], sources, edit out) }
   if sources.levels.size % strip > 0 { blend_leftovers(ramp, sources, edit out) }
 }
+
+// Blending gives the same bytes as copying, and for a few strips is quicker than stopping to copy.
+const few_copies = 8
 
 // Each has a bit for the strips of a block in which some pixel may be in that state.
 data Sides { begun: u64, unfinished: u64 }
@@ -122,24 +128,55 @@ inline fn sides(block: Block, front: Front, width: Width) -> Sides {
   }
 }
 
-inline fn each_strip(strips: u64, first: Size, visit: fn(Size)) {
+inline fn copy_strips(strips: u64, first: Size, source: [u8], edit out: [u8]) {
+  require out.size == source.size
+
   var left = strips
   while left != 0 {
     decreases left
 
-    visit(first + first_set_bit(left) * strip)
+    at = (first + first_set_bit(left) * strip) * 4
+    out[at..at + strip * 4].copy_from(source[at..at + strip * 4])
     left = clear_first_set_bit(left)
   }
 }
 
-inline fn copy_strip(source: [u8], at: Size, edit out: [u8]) {
-  require (at + strip) * 4 <= source.size, out.size == source.size
+// Writes each strip's first pixel, and returns how many there are. It goes eight strips at a time,
+// with no branch to mispredict, and may leave other numbers after them.
+inline fn list_strips(strips: u64, first: Size, edit starts: [u16]) -> Size {
+  require starts.size == 64, first + block_size <= 1 << 16
 
-  for k in 0..strip * 4 { out[at * 4 + k] = source[at * 4 + k] }
+  var count: Size = 0
+  for byte in 0..8 {
+    bits = u8.wrap(strips >> (byte * 8))
+    edit eight = starts[count..count + 8]
+    for k in 0..8 { eight[k] = offsets[bits][k] +% u16(first + byte * 8 * strip) }
+    count += bits.count_ones()
+  }
+
+  count
+}
+
+// For each set of eight strips, their first pixels.
+const offsets = offset_table()
+
+fn offset_table() -> [[u16; 8]; 256] {
+  var table = [[u16(0); 8]; 256]
+  for bits in 0..256 {
+    var count = 0
+    for bit in 0..8 {
+      if (bits >> bit) & 1 == 1 {
+        table[bits][count] = u16(bit * strip)
+        count += 1
+      }
+    }
+  }
+
+  table
 }
 
 // A strip is fetched into the cache this many strips before it's blended.
-const lookahead = 8
+const lookahead = 16
 
 // Blends the strips at all but the last `lookahead` of these pixels.
 simd fn blend(ramp: Ramp, starts: [u16], sources: Sources, edit out: [u8]) {
@@ -147,15 +184,23 @@ simd fn blend(ramp: Ramp, starts: [u16], sources: Sources, edit out: [u8]) {
 
   simd512.enable()
   Sources { levels, from, to, .. } = sources
+  for at in starts[..lookahead] { prefetch(at, sources, out) }
+
+  // Covers take long to work out, so each strip's are begun while the one before it is blended.
+  var covers = ramp.covers(levels, starts[0])
   if ramp.strength == 0 {
     for i in 0..starts.size - lookahead {
       prefetch(starts[i + lookahead], sources, out)
-      fade_strip(ramp.covers(levels, starts[i]), from, to, starts[i], edit out)
+      next = ramp.covers(levels, starts[i + 1])
+      fade_strip(covers, from, to, starts[i], edit out)
+      covers = next
     }
   } else {
     for i in 0..starts.size - lookahead {
       prefetch(starts[i + lookahead], sources, out)
-      tint_strip(ramp, ramp.covers(levels, starts[i]), from, to, starts[i], edit out)
+      next = ramp.covers(levels, starts[i + 1])
+      tint_strip(ramp, covers, from, to, starts[i], edit out)
+      covers = next
     }
   }
 }

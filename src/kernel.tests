@@ -127,3 +127,16 @@ test "a picture of several batches matches" {
   edge = Edge { front: 70_000, width: 20_000, tint: teal, strength: 100 }
   expect redraws(edge, 50_000, levels, rng.bytes(levels.size * 4), rng.bytes(levels.size * 4))
 }
+
+test "a whole block is copied, from either scene" {
+  var rng = random.new(4)
+  levels = List.filled_by(block_size + strip, at => u16(at / strip * 1000))
+  edge = Edge { front: each(0, 30_000, 66_000), width: 1000, tint: teal, strength: 0 }
+  expect redraws(
+    edge,
+    each(0, 66_000),
+    levels,
+    rng.bytes(levels.size * 4),
+    rng.bytes(levels.size * 4),
+  )
+}
