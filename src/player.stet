@@ -36,6 +36,9 @@ type Trip {
   time: Duration = 0s,
   is_forward: Bool = true,
   is_moving: Bool = true,
+
+  // Until it has, the frame shares its pixels with a scene or with `interrupted`.
+  has_drawn: Bool = false,
 }
 
 pub fn Player.new(take scene: Picture) -> Player {
@@ -88,13 +91,13 @@ pub fn Player.advance(edit self, elapsed: Span) {
   time = if trip.is_forward { trip.time + elapsed } else { trip.time - elapsed }
   if @canvas.take() is some(canvas) {
     @frame = canvas
-  } else if not trip.is_between_pictures() {
-    trip.time = time
-    @frame = trip.leg().frame(trip.progress())
-    return
+    trip.has_drawn = true
   }
 
-  trip.play_to(time, edit @frame)
+  if trip.has_drawn { return trip.play_to(time, edit @frame) }
+  trip.time = time
+  trip.has_drawn = true
+  @frame = trip.leg().frame(trip.progress())
 }
 
 // Jumps to the end of the transition, in whichever direction it's going.
@@ -103,7 +106,7 @@ pub fn Player.skip(edit self) {
   claim @other_scene() == (old self).other_scene()
 
   edit trip = @trip else return
-  if trip.is_between_pictures() {
+  if trip.has_drawn {
     trip.play_to(trip.end(), edit @frame)
     @canvas = @frame
   } else if trip.is_moving {
@@ -112,6 +115,7 @@ pub fn Player.skip(edit self) {
 
   @frame = trip.goal()
   trip.is_moving = false
+  trip.has_drawn = false
 
   // A later reversal goes straight from one scene to the other.
   trip.interrupted = none
@@ -142,8 +146,6 @@ fn Trip.end(self) -> Duration {
 fn Trip.time_left(self) -> Duration {
   if @is_forward { @end() - @time } else { @time - @end() }
 }
-
-fn Trip.is_between_pictures(self) -> Bool { @time != 0s and @time != @length }
 
 // Moves to another time, and turns the frame for this one into the frame for that.
 fn Trip.play_to(edit self, time: Duration, edit frame: Picture) {

@@ -1,3 +1,4 @@
+import sim
 import ./edge { Tint }
 import ./picture { Color, Extent }
 import ./samples { plain_frame, scene, small, speckles }
@@ -184,4 +185,23 @@ test "an endless transition can be skipped either way" {
   goal = player.scene()
   player.skip()
   expect player.frame == goal and player.canvas == goal
+}
+
+test "after the first transition, playing to and fro needs no new picture" {
+  extent = Extent(64, 32)
+  down = Mask.sweep(extent, 90.0)
+  var player = Player(scene(0, extent))
+  player.go_to(scene(1, extent), down, 1s, inky)
+  player.advance(500ms)
+  player.skip()
+  player.go_to(scene(2, extent), down, 1s, inky)
+  allocated = sim.bytes_allocated(() => {
+    player.advance(500ms)
+    player.reverse()
+    player.advance(1s)
+    player.reverse()
+    player.advance(500ms)
+  })
+
+  expect allocated < extent.area() * 4
 }
