@@ -1,3 +1,5 @@
+import ./plain_masks
+
 test "an 8-bit mask keeps its black and its white" {
   expect Mask.of_gray8(Extent(3, 1), [0, 1, 255]).levels() == [0, 257, 65_535]
 }
@@ -88,6 +90,26 @@ test "a tie breaker orders flat tones, and nothing else" (pairs: List<(Few, Few)
 
 test "a flat tie breaker makes no difference" (levels: Levels, flat: u16) {
   expect strip(levels).rebalanced_by(strip(levels.map(_ => flat))) == strip(levels).rebalanced()
+}
+
+test "counting ranks as sorting does, in any number of parts" (
+  count: u16,
+  seed: u32,
+  bits: (u8, u8),
+) {
+  var rng = random.new(seed)
+  area = 1 + Int(count) % (3 * few_ties)
+  tones = List.filled_by(area, _ => u16(rng.below(1 << (Int(bits.0) % 17))))
+  grain = List.filled_by(area, _ => u16(white - rng.below(1 << (Int(bits.1) % 17))))
+  size = area.ceil_div(1 + rng.below(3))
+  expect rank_by_counting(tones, grain, size) == plain_masks.rebalanced_by(tones, grain)
+}
+
+test "a flat tone is ranked alike on both sides of the limit for comparing" {
+  area = each(few_ties, few_ties + 1)
+  tones = List.filled(area, u16(each(0, white)))
+  grain = List.filled_by(area, at => u16(at * 7 % 1000))
+  expect rank_by_counting(tones, grain, 1000) == plain_masks.rebalanced_by(tones, grain)
 }
 
 expect strip([1, 2]).rebalanced_by(strip([1])) fails :different_extents(_, _)

@@ -1,7 +1,4 @@
-// Rebalances a mask by the order of a second one, without sorting the pixels.
-//
-// Each part of the picture groups its tie breakers by level. Each level's group is then ranked, and
-// the parts collect their ranks in the order in which they handed the tie breakers over.
+// Rebalances a mask by the order of a second one.
 
 part of mask
 
@@ -10,15 +7,51 @@ part of mask
 pub fn Mask.rebalanced_by(self, tie_breaker: Mask) -> Mask fails Problem {
   @extent.check_same(tie_breaker.extent)
   area = @extent.area()
-  size = part_size(area)
+
+  // Counting walks tables of all the levels, which takes longer than sorting a small mask.
+  grays = if area < 40_000 {
+    rank_by_sorting(@levels(), tie_breaker.levels())
+  } else {
+    rank_by_counting(@levels(), tie_breaker.levels(), part_size(area))
+  }
+
+  Mask.outlined(@extent, grays)
+}
+
+data Ranked { at: Size, key: u32 }
+
+fn rank_by_sorting(levels: [u16], tie_breakers: [u16]) -> List<u16> {
+  require tie_breakers.size == levels.size
+
+  var pixels = List.filled_by(levels.size, at => {
+    Ranked { at, key: (u32(levels[at]) << 16) | u32(tie_breakers[at]) }
+  })
+
+  pixels.sort_by_int(pixel => pixel.key)
+  var grays = List.filled(pixels.size, u16(0)), darker: Size = 0
+  for tied in pixels.chunks_by(pixel => pixel.key) {
+    level = rank_level(darker, tied.size, pixels.size)
+    for pixel in tied { grays[pixel.at] = level }
+    darker += tied.size
+  }
+
+  grays
+}
+
+// Each part of the picture, of this size, groups its tie breakers by level. Each level's group is
+// then ranked, and the parts collect their ranks in the order that they handed them over.
+fn rank_by_counting(levels: [u16], tie_breakers: [u16], size: Size) -> List<u16> {
+  require tie_breakers.size == levels.size, size > 0
+
+  area = levels.size
 
   // This holds each part's groups, until the new levels take their place.
   var grays = List.filled(area, u16(0))
   var ends = List.filled(area.ceil_div(size), List<Size>())
   parallel.each_index(ends.size, part => {
     ends[part] = group(
-      @levels().chunk_up_to(part, size),
-      tie_breaker.levels().chunk_up_to(part, size),
+      levels.chunk_up_to(part, size),
+      tie_breakers.chunk_up_to(part, size),
       edit grays.chunk_up_to(part, size),
     )
   })
@@ -53,14 +86,14 @@ pub fn Mask.rebalanced_by(self, tie_breaker: Mask) -> Mask fails Problem {
 
   parallel.each_index(ends.size, part => {
     collect(
-      @levels().chunk_up_to(part, size),
+      levels.chunk_up_to(part, size),
       ranks,
       edit ends[part],
       edit grays.chunk_up_to(part, size),
     )
   })
 
-  Mask.outlined(@extent, grays)
+  grays
 }
 
 // Puts the tie breakers in order of their pixels' levels, and returns where each level's end.
