@@ -21,6 +21,7 @@ pub type Player {
   canvas: Picture? = none,
 }
   claim if @trip is some(trip) { @frame.extent == trip.whole.from.extent }
+  claim if @canvas is some(canvas) { canvas.extent == @frame.extent }
 
   // The screen never rests on a half-changed picture.
   claim if @trip is some(trip) and not trip.is_moving { @frame == trip.goal() }

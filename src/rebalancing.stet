@@ -6,20 +6,10 @@ part of mask
 // gray still change together. To spread those out too, use `rebalanced_by`.
 pub fn Mask.rebalanced(self) -> Mask {
   claim result.extent == @extent
-  tested claim every at, level in @levels() { result.levels()[at] == fair_level(@levels(), level) }
+  claim every at, level in @levels() { result.levels()[at] == fair_level(@levels(), level) }
 
   evened = rank_table(@levels())
-  grays = in_bands(
-    @extent,
-    (top, edit band) => look_up(evened, @levels()[top * @extent.width..], edit band),
-  )
-  Mask.outlined(@extent, grays)
-}
-
-fn look_up(table: [u16], levels: [u16], edit band: [u16]) {
-  require table.size == 65_536, levels.size >= band.size
-
-  for at in 0..band.size { band[at] = table[levels[at]] }
+  Mask.outlined(@extent, parallel.map(@levels(), level => evened[level]))
 }
 
 // The part of the picture that's darker than a level, plus half of the part that's the same.
@@ -39,18 +29,40 @@ pub proof fn rebalancing_keeps_order(mask: Mask, dark: Size, light: Size) {
 fn rank_table(levels: [u16]) -> List<u16> {
   require 1 <= levels.size <= 1 << 46
   claim result.size == 65_536
-  tested claim every level in levels { result[level] == fair_level(levels, level) }
+  claim every level in levels { result[level] == fair_level(levels, level) }
 
-  even_out(histogram(levels), 0, levels.size)
+  counts = histogram(levels)
+  proof { counts_add_up(levels, counts, 65_536) }
+  even_out(counts, 0, levels.size)
+}
+
+proof fn counts_add_up(levels: [u16], counts: [Size], limit: Size) {
+  require limit <= counts.size
+  require every level in 0..counts.size { counts[level] == same_as(levels, level) }
+  claim every level in 0..=limit { counts[..level].sum() == darker_than(levels, level) }
+
+  if limit > 0 { counts_add_up(levels, counts, limit - 1) }
 }
 
 // The same, from the counts of some of the picture's pixels, and how many others come before them.
 fn even_out(counts: [Size], before: Size, area: Size) -> List<u16> {
-  require counts.size == 65_536
+  require counts.size == 65_536, area > 0
   claim result.size == 65_536
+  claim every level, count in counts {
+    if count > 0 {
+      result[level] == (2 * (before + counts[..level].sum()) + count) * 32_768 / area
+    }
+  }
 
   var evened = List.filled(65_536, u16(0)), darker = before
   for level, count in counts {
+    invariant darker == before + counts[..level].sum()
+    invariant every done in 0..level {
+      if counts[done] > 0 {
+        evened[done] == (2 * (before + counts[..done].sum()) + counts[done]) * 32_768 / area
+      }
+    }
+
     if count > 0 { evened[level] = rank_level(darker, count, area) }
     darker += count
   }
@@ -65,16 +77,30 @@ fn histogram(levels: [u16]) -> List<Size> {
   claim every level in 0..65_536 { result[level] == same_as(levels, level) }
 
   size = part_size(levels.size)
-  var parts = parallel.filled_by(
+  if levels.size <= size { return tally(levels) }
+
+  parts = parallel.filled_by(
     levels.size.ceil_div(size),
     number => tally(levels.chunk_up_to(number, size)),
   )
-  var counts = parts.pop() else return tally([])
-  for part in parts {
-    for level in 0..65_536 { counts[level] += part[level] }
+  var counts: List<Size> = List.filled(65_536, 0)
+  for number, part in parts {
+    invariant counts.size == 65_536
+    invariant every level in 0..65_536 {
+      counts[level] == same_as(levels.first_items(number * size), level)
+    }
+
+    add_counts(edit counts, part)
   }
 
   counts
+}
+
+fn add_counts(edit counts: [Size], more: [Size]) {
+  require more.size == counts.size
+  claim every level in 0..counts.size { counts[level] == (old counts)[level] + more[level] }
+
+  for level in 0..counts.size { counts[level] += more[level] }
 }
 
 // Each part of a mask is counted on one core, in a table that's too large to want many of.
