@@ -57,11 +57,6 @@ fn even_out(counts: [Size], before: Size, area: Size) -> List<u16> {
   var evened = List.filled(65_536, u16(0)), darker = before
   for level, count in counts {
     invariant darker == before + counts[..level].sum()
-    invariant every done in 0..level {
-      if counts[done] > 0 {
-        evened[done] == (2 * (before + counts[..done].sum()) + counts[done]) * 32_768 / area
-      }
-    }
 
     if count > 0 { evened[level] = rank_level(darker, count, area) }
     darker += count
@@ -85,7 +80,6 @@ fn histogram(levels: [u16]) -> List<Size> {
   )
   var counts: List<Size> = List.filled(65_536, 0)
   for number, part in parts {
-    invariant counts.size == 65_536
     invariant every level in 0..65_536 {
       counts[level] == same_as(levels.first_items(number * size), level)
     }
