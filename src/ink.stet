@@ -2,7 +2,7 @@
 
 part of mask
 
-// Paper and ink are made a square at a time, and each row of a square is one vector.
+// Paper and ink are made in square tiles of this side.
 const side = 16
 
 type Tile = [[u16; side]; side]
@@ -30,6 +30,7 @@ fn in_tiles(extent: Extent, fill: pure fn(Size, Size, edit Tile)) -> List<u16> {
   })
 }
 
+// The center of each of a tile's rows or columns.
 const centers: [F64; side] = [
   0.5, 1.5, 2.5, 3.5, 4.5, 5.5, 6.5, 7.5, 8.5, 9.5, 10.5, 11.5, 12.5, 13.5, 14.5, 15.5,
 ]

@@ -51,7 +51,8 @@ fn Mask.outlined(extent: Extent, take grays: List<u16>) -> Mask {
 fn in_bands(extent: Extent, fill: pure fn(Size, edit [u16])) -> List<u16> {
   claim result.size == extent.area()
 
-  rows = 16_384.ceil_div(extent.width).round_up(16)
+  // Paper needs every band to start on a row of tiles.
+  rows = 16_384.ceil_div(extent.width).round_up(side)
   var grays = List.filled(extent.area(), u16(0))
   grays.parallel_chunks(
     rows * extent.width,
