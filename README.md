@@ -64,26 +64,31 @@ That saves seven animated PNGs in transitions-demo/, which a web browser plays. 
 ## Speed
     stet build bench/main.stet -o tmp/bench && tmp/bench
 
-| On one core of a shared Xeon, with AVX2 | 1920x1080 | 3840x2160 |
+| On four cores of a shared EPYC, with AVX-512 | 1920x1080 | 3840x2160 |
 |-|-:|-:|
-| A player's frame of a wipe | 0.6 ms | 5 ms |
-| A player's frame of ink | 1.5 ms | 9 ms |
-| A frame in which every pixel is blended | 3 ms | 13 ms |
-| `rebalanced` | 10 ms | 20 ms |
-| `Mask.ink` | 120 ms | 360 ms |
-| `rebalanced_by` | 190 ms | 540 ms |
+| A player's frame of a wipe | 0.02 ms | 0.1 ms |
+| A player's frame of ink | 0.05 ms | 0.5 ms |
+| A player's frame in which every pixel is blended | 0.15 ms | 2.5 ms |
+| The same with `draw`, on one core | 0.5 ms | 3 ms |
+| `rebalanced` | 0.7 ms | 4 ms |
+| `Mask.ink` | 4 ms | 8 ms |
+| `rebalanced_by` | 5 ms | 23 ms |
+
+bench/novel.stet plays three chapters at 1920x1080, with 24 masks and 180 scene changes. That takes 0.55 s and 108 MB, or 0.7 s with only AVX2, or 1.5 s on one core.
+
+Players, `frame` and large masks use all idle cores, and `STET_CORES` limits how many. `draw` stays on the caller's thread. A player redraws only the pixels near the edge, in place, so a `frame` that you keep past the next `advance` or `skip` costs a copy. Besides its scenes, a player holds one picture, or two after a click ahead.
 
 ## What's proved, and what's tested
 These are proved for every call that returns. Freedom from panics isn't proved, and some sizes and ranges are checked at run time.
 - `Transition.frame` is exactly the old scene at 0.0, and exactly the new one at 1.0.
-- Clicking ahead or reversing leaves the picture on screen as it was, and a new transition's first frame is that picture.
+- Clicking ahead or reversing leaves the picture on screen as it was, and a new transition is set to start from that picture.
 - A player at rest shows exactly the scene that was last asked for, or after a reversal the one before it. Skipping brings it to rest, and a refused `go_to` changes nothing.
 - In the plain version (src/plain.stet), a darker pixel is never behind a lighter one, and no pixel turns back as the edge moves on. No channel is brighter or darker than all of the two scenes and the tint.
 - `rebalanced` gives each pixel the level of its rank in the picture, and never puts a lighter pixel before a darker one.
 - `Transition.draw` never allocates.
 
 These are only tested:
-- SIMD frames match the plain version byte for byte. That covers `draw`, including its first and last frames, and the frames that `advance` draws. The tests try every edge width, every number of leftover pixels, generated styles and clicks, and a full screen.
+- SIMD frames match the plain version byte for byte. That covers `draw`, including its first and last frames, the frames between the ends from `frame`, and all the frames that `advance` draws, which start in the last transition's buffer. The tests try every edge width, every number of leftover pixels, generated styles and clicks, and a full screen.
 - The edge never moves back as the progress grows, and a player finishes on time.
 - A rebalanced mask's hard edge is off an even pace by at most half of its largest area of one gray.
-- The built-in masks, combining, resizing and `rebalanced_by`.
+- The built-in masks, combining, resizing and `rebalanced_by`. The shapes, paper, ink, mixing, resizing and `rebalanced_by` are compared level for level with plain versions (src/plain_masks.stet), at generated sizes and on a full screen.
