@@ -11,6 +11,7 @@
 4. Darker pixels change first, and no pixel turns back while a transition runs forward.
 5. A rebalanced mask spreads at an even pace, in the order that the artist drew.
 6. However the reader clicks, the screen comes to rest on a whole scene, and it's the one they asked for.
+7. A seed always gives the same paper and the same ink, for a given size and number of drops.
 
 ## Other rules
 - A player remembers one transition. Reversing twice heads for the new scene again, and going further back in the story is a `go_to`.

@@ -1,3 +1,4 @@
+import crc
 import ./plain_masks
 
 test "an 8-bit mask keeps its black and its white" {
@@ -143,4 +144,43 @@ test "ink spreads in pools, and not in specks" {
   }
 
   expect crossings < levels.size / 6
+}
+
+// An artist who has picked a seed expects the same picture again, so these patterns must never
+// change. The plain versions would follow a change in std's `noise` or `random`, and these won't.
+test "a seed's levels are the ones that it has always had" {
+  tiny = Extent(4, 2)
+  expect Mask.paper(tiny, 1).levels()
+    == [20_569, 28_321, 33_308, 34_586, 24_025, 27_914, 40_922, 27_154]
+  expect Mask.ink(tiny, 1).levels()
+    == [4096, 12_288, 45_056, 61_440, 20_480, 53_248, 36_864, 28_672]
+}
+
+fn Mask.checksum(self) -> u32 { crc.crc32(0, @levels().flat_map(level => level.le_bytes())) }
+
+fn paper_pattern(seed: Int) -> u32 { Mask.paper(postcard, seed).checksum() }
+
+fn ink_pattern(seed: Int, drops: Count) -> u32 { Mask.ink(postcard, seed, drops).checksum() }
+
+test paper_pattern {
+  1               => 0xdf9e_fcef
+  2027            => 0x1fd9_2bb0
+  -1              => 0x9252_13af
+  Int.min_value() => 0x444e_64af
+  Int.max_value() => 0xd5b4_93a2
+}
+
+test ink_pattern {
+  1, 5               => 0x3b0c_9050
+  1, 1               => 0x50d7_4a62
+  1, 40              => 0xe1a2_8869
+  2027, 5            => 0xd312_ca02
+  -1, 5              => 0x224a_43b2
+  Int.min_value(), 5 => 0xd7de_f2e9
+  Int.max_value(), 5 => 0xe331_385d
+}
+
+test "the default seed and number of drops keep their patterns too" {
+  expect Mask.paper(postcard).checksum() == 0xfe2a_a837
+  expect Mask.ink(postcard).checksum() == 0xcf89_6442
 }
