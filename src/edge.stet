@@ -34,6 +34,7 @@ pub data Edge {
 internal fn Style.edge_at(self, progress: Fraction) -> Edge {
   claim if progress == 0.0 { result.front == 0 }
   claim if progress == 1.0 { result.front == white + result.width }
+  claim never panics
 
   width = 1 + part_of(white - 1, @softness)
   tint = @tint else Tint { color: Color { red: 0, green: 0, blue: 0 }, strength: 0.0 }
@@ -50,6 +51,27 @@ fn part_of(whole: Int, fraction: Fraction) -> Int {
   require 0 <= whole <= 2 * white
   claim if fraction == 0.0 { result == 0 }
   claim if fraction == 1.0 { result == whole }
+  claim never panics
 
+  prove 0.0 <= F64(whole) * fraction <= F64(whole)
+  prove 0.0 <= (F64(whole) * fraction).round() <= F64(whole).round()
+  prove (F64(whole) * fraction).round().to_int() is some(n) and 0 <= n <= whole
   (F64(whole) * fraction).round().to_int(0, whole) else panic("a fraction is from 0 to 1")
+}
+
+// The edge never moves back as the progress grows, and its width and look stay as they are.
+internal proof fn edge_only_moves_on(style: Style, early: Fraction, late: Fraction) {
+  require early <= late
+  claim style.edge_at(early).front <= style.edge_at(late).front
+  claim style.edge_at(late) == Edge { ..style.edge_at(early), front: style.edge_at(late).front }
+
+  parts_keep_order(white + style.edge_at(early).width, early, late)
+}
+
+proof fn parts_keep_order(whole: Front, less: Fraction, more: Fraction) {
+  require less <= more
+  claim part_of(whole, less) <= part_of(whole, more)
+
+  prove F64(whole) * less <= F64(whole) * more
+  prove (F64(whole) * less).round() <= (F64(whole) * more).round()
 }
