@@ -18,6 +18,7 @@ pub const white = 65_535
 pub type Mask { pub readonly extent: Extent, grays: Frozen<List<u16>>, blocks: Frozen<List<Block>> }
   where grays.value.size == extent.area()
     and blocks.value.size == extent.area().ceil_div(block_size)
+  claim outline.describes(@blocks.value, @grays.value)
 
 pub Mask is Equal
 
