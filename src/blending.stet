@@ -7,7 +7,9 @@
 part of kernel
 
 // An Edge, prepared for 16-bit lanes.
-data Ramp {
+type Ramp {
+  edge: ProofOnly<Edge>,
+
   // The front needs 17 bits, so it's the sum of these two.
   front: u16,
   past_white: u16,
@@ -23,11 +25,32 @@ data Ramp {
   even_tint: Row,
   odd_tint: Row,
 }
+  claim @front == min(@edge.front, white) and @past_white == @edge.front - @front
+  claim @width == @edge.width and @strength == @edge.strength
+  claim is_reciprocal(@reciprocal * 65_536 - @excess, @width * @boost)
+  claim is_tint(@even_tint, @odd_tint, @edge.tint.rgba())
 
 // A number for each pixel of a strip, or for each pair of channels in half of one.
 type Row = [u16; strip]
 
+spec fn is_reciprocal(exact: Int, width: Int) -> Bool {
+  opaque
+
+  256 < width <= white and exact == (1 << 40) / width
+}
+
+spec fn is_tint(even: Row, odd: Row, color: [u8; 4]) -> Bool {
+  opaque
+
+  every k in 0..strip {
+    even[k] == u16.wrap(2 * (127 - color[k % 2 * 2]))
+      and odd[k] == u16.wrap(2 * (127 - color[k % 2 * 2 + 1]))
+  }
+}
+
 inline fn Ramp.of(edge: Edge) -> Ramp {
+  claim result.edge == edge
+
   boost = 256 / edge.width + 1
   exact = (1 << 40) / (edge.width * boost)
   reciprocal = exact.ceil_div(65_536)
@@ -39,6 +62,7 @@ inline fn Ramp.of(edge: Edge) -> Ramp {
   }
 
   Ramp {
+    edge: proof_only(edge),
     front: u16(min(edge.front, white)),
     past_white: u16(max(edge.front - white, 0)),
     width: u16(edge.width),
@@ -53,33 +77,72 @@ inline fn Ramp.of(edge: Edge) -> Ramp {
 
 // Returns depth * 256 / width, for a depth of at most the width, without a division.
 inline fn Ramp.phase(self, depth: u16) -> u16 {
+  proved require depth <= @width
+  claim result == depth * 256 / @width
+
+  spec exact = @reciprocal * 65_536 - @excess
+  proof {
+    unfold is_reciprocal(exact, @width * @boost)
+    prove 0 <= depth * @boost <= @width * @boost
+    reciprocal_is_exact(depth * @boost, @width * @boost, exact)
+    boosting_keeps_the_ratio(depth, @width, @boost)
+  }
+
   boosted = depth *% @boost
   guess = high_product(boosted, @reciprocal)
+  prove boosted == depth * @boost
+  prove boosted * exact == boosted * @reciprocal * 65_536 - boosted * @excess
   if boosted *% @reciprocal < high_product(boosted, @excess) { guess -% 1 } else { guess }
 }
 
 // How far each pixel of a strip has changed, in 256ths.
 inline fn Ramp.covers(self, levels: [u16], at: Size) -> Row {
   require at + strip <= levels.size
+  claim every k in 0..strip { result[k] == plain.cover(@edge, levels[at + k]) }
 
   var covers = [u16(0); strip]
-  for k in 0..strip {
-    phase = @phase(min(@front.saturating_sub(levels[at + k]).saturating_add(@past_white), @width))
-    covers[k] = high_product(phase +% phase, phase *% (384 -% phase))
-  }
+  for k in 0..strip { covers[k] = @cover(levels[at + k]) }
 
   covers
 }
 
+inline fn Ramp.cover(self, level: u16) -> u16 {
+  claim result == plain.cover(@edge, level)
+
+  phase = @phase(min(@front.saturating_sub(level).saturating_add(@past_white), @width))
+  prove phase == plain.compare(@edge, level)
+  high_product(phase +% phase, phase *% (384 -% phase))
+}
+
 // With no tint, each channel moves by its rounded share of the difference between the scenes.
-inline fn fade_strip(covers: Row, from: [u8], to: [u8], at: Size, edit out: [u8]) {
+inline fn fade_strip(ramp: Ramp, covers: Row, from: [u8], to: [u8], at: Size, edit out: [u8]) {
   require (at + strip) * 4 <= out.size, from.size == out.size, to.size == out.size
+  proved require ramp.strength == 0
+  proved require every k in 0..strip { covers[k] <= 256 }
+  claim out.size == old out.size
+  claim every i in 0..out.size {
+    out[i]
+      == if at * 4 <= i < (at + strip) * 4 {
+        plain.byte(ramp.edge, covers[i / 4 - at], i % 4, from[i], to[i])
+      } else {
+        (old out)[i]
+      }
+  }
 
   // These are negative 32,768ths, since a whole share wouldn't fit as a positive number.
   var shares = [u16(0); strip]
   for k in 0..strip { shares[k] = covers[k] *% u16.wrap(-128) }
 
   for half in 0..2 {
+    invariant every i in 0..out.size {
+      out[i]
+        == if at * 4 <= i < at * 4 + half * 64 {
+          plain.byte(ramp.edge, covers[i / 4 - at], i % 4, from[i], to[i])
+        } else {
+          (old out)[i]
+        }
+    }
+
     start = at * 4 + half * 64
     var share = [u16(0); strip], before = [u16(0); strip], after = [u16(0); strip]
     for k in 0..strip { share[k] = shares[half * 16 + k / 2] }
@@ -99,7 +162,13 @@ inline fn fade_strip(covers: Row, from: [u8], to: [u8], at: Size, edit out: [u8]
       pairs[k] = before[k] +% u16.wrap(even[k]) +% u16.wrap(odd[k]) *% 256
     }
 
-    for k in 0..strip { out.store_le16(start + k * 2, pairs[k]) }
+    prove every k in 0..strip {
+      pairs[k] == plain_pair(ramp.edge, covers[half * 16 + k / 2], from, to, start + k * 2)
+    } by {
+      fades_a_pair(ramp.edge, covers[half * 16 + k / 2], from, to, start + k * 2)
+    }
+
+    store_pairs(pairs, start, edit out)
   }
 }
 
@@ -108,12 +177,27 @@ inline fn fade_strip(covers: Row, from: [u8], to: [u8], at: Size, edit out: [u8]
 // flipped.
 inline fn tint_strip(ramp: Ramp, covers: Row, from: [u8], to: [u8], at: Size, edit out: [u8]) {
   require (at + strip) * 4 <= out.size, from.size == out.size, to.size == out.size
+  proved require every k in 0..strip { covers[k] <= 256 }
+  claim out.size == old out.size
+  claim every i in 0..out.size {
+    out[i]
+      == if at * 4 <= i < (at + strip) * 4 {
+        plain.byte(ramp.edge, covers[i / 4 - at], i % 4, from[i], to[i])
+      } else {
+        (old out)[i]
+      }
+  }
 
   var taken = [u16(0); strip], from_shares = [u16(0); strip], to_shares = [u16(0); strip]
   for k in 0..strip {
     rest = 256 -% covers[k]
     taken[k] = (min(covers[k], rest) *% ramp.strength) >> 8
     (from_shares[k], to_shares[k]) = (rest -% taken[k], covers[k] -% taken[k])
+  }
+
+  prove every k in 0..strip {
+    plain.tinted(covers[k], ramp.edge.strength)
+      == plain.Shares { from: from_shares[k], tint: 2 * taken[k], to: to_shares[k] }
   }
 
   // Eight of one scene's shares and then eight of the other's, which is how the processor packs.
@@ -124,6 +208,15 @@ inline fn tint_strip(ramp: Ramp, covers: Row, from: [u8], to: [u8], at: Size, ed
   }
 
   for half in 0..2 {
+    invariant every i in 0..out.size {
+      out[i]
+        == if at * 4 <= i < at * 4 + half * 64 {
+          plain.byte(ramp.edge, covers[i / 4 - at], i % 4, from[i], to[i])
+        } else {
+          (old out)[i]
+        }
+    }
+
     start = at * 4 + half * 64
     var shares = [u8(0); 64], tint = [u16(0); strip], before = [i8(0); 64], after = [i8(0); 64]
     for k in 0..64 {
@@ -138,17 +231,84 @@ inline fn tint_strip(ramp: Ramp, covers: Row, from: [u8], to: [u8], at: Size, ed
     odd = weighed(shares, before, after, 1)
     var pairs = [u16(0); strip]
     for k in 0..strip {
+      invariant every j in 0..k {
+        pairs[j] == plain_pair(ramp.edge, covers[half * 16 + j / 2], from, to, start + j * 2)
+      }
+
       low = even[k] +% tint[k] *% ramp.even_tint[k] +% flipped_half
       high = odd[k] +% tint[k] *% ramp.odd_tint[k] +% flipped_half
-      pairs[k] = ~((low >> 8) | (high & 0xff00))
+      pairs[k] = joined(low, high)
+      proof {
+        cover = covers[half * 16 + k / 2]
+        i = start + k * 2
+        parts = plain.tinted(cover, ramp.edge.strength)
+        prove i % 4 == k % 2 * 2 and (i + 1) % 4 == k % 2 * 2 + 1
+        prove tint[k] * 2 == parts.tint
+        prove shares[2 * k] == min(parts.from, 255) and shares[2 * k + 1] == min(parts.to, 255)
+        unfold is_tint(ramp.even_tint, ramp.odd_tint, ramp.edge.tint.rgba())
+        tints_a_channel(
+          ramp.edge,
+          cover,
+          i % 4,
+          from[i],
+          to[i],
+          even[k],
+          tint[k],
+          ramp.even_tint[k],
+        )
+        tints_a_channel(
+          ramp.edge,
+          cover,
+          (i + 1) % 4,
+          from[i + 1],
+          to[i + 1],
+          odd[k],
+          tint[k],
+          ramp.odd_tint[k],
+        )
+        prove pairs[k] == plain_pair(ramp.edge, cover, from, to, i)
+      }
     }
 
-    for k in 0..strip { out.store_le16(start + k * 2, pairs[k]) }
+    store_pairs(pairs, start, edit out)
   }
 }
 
+inline fn store_pairs(pairs: Row, start: Size, edit out: [u8]) {
+  require start + 64 <= out.size
+  claim every i in 0..out.size {
+    out[i]
+      == if start <= i < start + 64 {
+        half_of(pairs[(i - start) / 2], i - start)
+      } else {
+        (old out)[i]
+      }
+  }
+
+  for k in 0..strip {
+    invariant every i in 0..out.size {
+      out[i]
+        == if start <= i < start + k * 2 {
+          half_of(pairs[(i - start) / 2], i - start)
+        } else {
+          (old out)[i]
+        }
+    }
+
+    out.store_le16(start + k * 2, pairs[k])
+  }
+}
+
+spec fn half_of(pair: u16, at: Int) -> Int {
+  if at % 2 == 0 { pair % 256 } else { pair / 256 }
+}
+
 // Returns 127 - channel.
-inline fn flipped(channel: u8) -> i8 { i8.wrap(channel ^ 127) }
+inline fn flipped(channel: u8) -> i8 {
+  claim result == 127 - channel
+
+  i8.wrap(channel ^ 127)
+}
 
 // Adding this to a sum of flipped channels rounds it, and leaves 255 - channel in its high byte.
 const flipped_half = 128 * 256 + 127
@@ -156,6 +316,10 @@ const flipped_half = 128 * 256 + 127
 // Sums both scenes' parts of every other channel.
 inline fn weighed(shares: [u8; 64], before: [i8; 64], after: [i8; 64], first: Int) -> Row {
   require 0 <= first <= 1
+  claim every k in 0..strip {
+    result[k]
+      == weighed_sum(shares[2 * k], before[2 * k + first], shares[2 * k + 1], after[2 * k + first])
+  }
 
   var both = [i8(0); 64], sums = [u16(0); strip]
   for k in 0..64 {
@@ -169,6 +333,13 @@ inline fn weighed(shares: [u8; 64], before: [i8; 64], after: [i8; 64], first: In
   }
 
   sums
+}
+
+// Takes the flipped high byte of each sum.
+inline fn joined(low: u16, high: u16) -> u16 {
+  claim result == 255 - low / 256 + 256 * (255 - high / 256)
+
+  ~((low >> 8) | (high & 0xff00))
 }
 
 inline fn as_byte(share: u16) -> u8 { u8.wrap(i16.wrap(share).clamp(0, 255)) }

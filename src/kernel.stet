@@ -1,12 +1,12 @@
 // Draws frames with SIMD. A mask's outline says which strips are on the edge and need blending,
 // which are clear of it and can be copied, and which are right already.
 
-part blending
+part blending, proofs/lanes
 
 import masks { clear_first_set_bit, first_set_bit }
 import parallel
 import cpu/simd512
-import ./edge { Edge, Front, Width }
+import ./edge { Edge, Front, Share, Width }
 import ./mask { white }
 import ./outline { Block, block_size, strip }
 import ./plain
@@ -192,7 +192,7 @@ simd fn blend(ramp: Ramp, starts: [u16], sources: Sources, edit out: [u8]) {
     for i in 0..starts.size - lookahead {
       prefetch(starts[i + lookahead], sources, out)
       next = ramp.covers(levels, starts[i + 1])
-      fade_strip(covers, from, to, starts[i], edit out)
+      fade_strip(ramp, covers, from, to, starts[i], edit out)
       covers = next
     }
   } else {

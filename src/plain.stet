@@ -56,9 +56,25 @@ pub fn draw(edge: Edge, levels: [u16], from: [u8], to: [u8], edit out: [u8]) {
 
 pub spec fn is_frame(edge: Edge, levels: [u16], from: [u8], to: [u8], out: [u8]) -> Bool {
   every at in 0..out.size {
-    out[at] == blend(shares_at(edge, levels[at / 4]), from[at], edge.tint.rgba()[at % 4], to[at])
+    out[at] == byte(edge, cover(edge, levels[at / 4]), at % 4, from[at], to[at])
   }
 }
+
+// How far a pixel of this level has changed.
+pub spec fn cover(edge: Edge, level: u16) -> Share {
+  opaque
+
+  soften(compare(edge, level))
+}
+
+// One channel of a pixel that has changed that far.
+pub spec fn byte(edge: Edge, cover: Share, channel: Channel, from: u8, to: u8) -> u8 {
+  opaque
+
+  blend(tinted(cover, edge.strength), from, edge.tint.rgba()[channel], to)
+}
+
+pub type Channel = Int where 0 <= it < 4
 
 // A darker pixel is never behind a lighter one, and no pixel turns back as the front moves on.
 pub proof fn darker_and_later_are_further_on(early: Edge, late: Edge, light: u16, dark: u16) {
