@@ -1,7 +1,7 @@
 // Draws frames with SIMD. A mask's outline says which strips are on the edge and need blending,
 // which are clear of it and can be copied, and which are right already.
 
-part blending, proofs/lanes
+part blending, proofs/lanes, proofs/strips
 
 import masks { clear_first_set_bit, first_set_bit }
 import parallel
@@ -23,22 +23,26 @@ const batch_size = batch * block_size
 
 expect batch_size <= 1 << 16
 
+const strip_bytes = strip * 4
+const block_bytes = block_size * 4
+
 // If `out` already has this transition's frame for the front `shown`, then the strips that are on
 // the same side of the edge in both frames aren't touched. That saves most of the memory traffic.
 pub fn draw(edge: Edge, sources: Sources, edit out: [u8], shown: Front? = none) {
   require out.size == sources.from.size
-  tested claim if sources.blocks == outline.of(sources.levels) {
-    if shown is some(front) {
-      if sources.give(Edge { ..edge, front }, old out) { sources.give(edge, out) }
-    } else {
-      sources.give(edge, out)
-    }
-  }
-
+  proved require sources.is_outlined()
+  claim if sources.show(edge, shown, old out) { sources.give(edge, out) }
+  claim never panics
   claim never allocates
 
   ramp = Ramp.of(edge)
   for number in 0..sources.blocks.size.ceil_div(batch) {
+    invariant every at in 0..min(number * batch_size * 4, out.size) {
+      if sources.is_as_shown(edge, shown, at, (old out)[at]) { out[at] == sources.byte(edge, at) }
+    }
+
+    invariant every at in number * batch_size * 4..out.size { out[at] == (old out)[at] }
+
     draw_batch(
       edge,
       ramp,
@@ -52,10 +56,20 @@ pub fn draw(edge: Edge, sources: Sources, edit out: [u8], shown: Front? = none) 
 // The same, on all cores. Starting their threads allocates.
 pub fn draw_in_parallel(edge: Edge, sources: Sources, edit out: [u8], shown: Front?) {
   require out.size == sources.from.size
-  tested claim same as draw
+  proved require sources.is_outlined()
+  claim if sources.show(edge, shown, old out) { sources.give(edge, out) }
+  claim never panics
+  claim same as draw
 
   ramp = Ramp.of(edge)
   parallel.each_index(sources.blocks.size.ceil_div(batch), number => {
+    invariant out == draw.after(number).out
+    invariant every at in 0..min(number * batch_size * 4, out.size) {
+      if sources.is_as_shown(edge, shown, at, (old out)[at]) { out[at] == sources.byte(edge, at) }
+    }
+
+    invariant every at in number * batch_size * 4..out.size { out[at] == (old out)[at] }
+
     draw_batch(
       edge,
       ramp,
@@ -66,11 +80,25 @@ pub fn draw_in_parallel(edge: Edge, sources: Sources, edit out: [u8], shown: Fro
   })
 }
 
-spec fn Sources.give(self, edge: Edge, frame: [u8]) -> Bool {
+pub spec fn Sources.is_outlined(self) -> Bool { outline.describes(@blocks, @levels) }
+
+// True if the buffer has the frame for the front `shown`, or if nothing is said of what it has.
+pub spec fn Sources.show(self, edge: Edge, shown: Front?, frame: [u8]) -> Bool {
+  require frame.size == @from.size
+
+  if shown is some(front) { @give(Edge { ..edge, front }, frame) } else { true }
+}
+
+pub spec fn Sources.give(self, edge: Edge, frame: [u8]) -> Bool {
+  require frame.size == @from.size
+
   plain.is_frame(edge, @levels, @from, @to, frame)
 }
 
 inline fn Sources.batch(self, number: Size) -> Sources {
+  require number < @blocks.size.ceil_div(batch)
+  claim if @is_outlined() { result.is_outlined() }
+
   Sources {
     levels: @levels.chunk_up_to(number, batch_size),
     blocks: @blocks.chunk_up_to(number, batch),
@@ -81,28 +109,32 @@ inline fn Sources.batch(self, number: Size) -> Sources {
 
 simd fn draw_batch(edge: Edge, ramp: Ramp, sources: Sources, edit out: [u8], shown: Front?) {
   require sources.blocks.size <= batch, out.size == sources.from.size
+  proved require ramp.edge == edge, sources.is_outlined()
+  claim every at in 0..out.size {
+    if sources.is_as_shown(edge, shown, at, (old out)[at]) { out[at] == sources.byte(edge, at) }
+  }
+
+  claim never panics
 
   simd512.enable()
   var starts = [u16(0); batch * 64 + lookahead], count: Size = 0
   for number, block in sources.blocks {
-    first = number * block_size
-    whole_strips = (sources.levels.size - first) / strip
-    present = if whole_strips < 64 { (u64(1) << whole_strips) - 1 } else { u64.max_value() }
-    now = sides(block, edge.front, edge.width)
-    before = if shown is some(front) { sides(block, front, edge.width) } else { unknown }
-
-    var to_blend = present & now.begun & now.unfinished
-    undone = present & before.begun & ~now.begun
-    finished = present & before.unfinished & ~now.unfinished
-    if (undone | finished).count_ones() <= few_copies {
-      to_blend |= undone | finished
-    } else {
-      copy_strips(undone, first, sources.from, edit out)
-      copy_strips(finished, first, sources.to, edit out)
+    invariant count <= number * 64
+    invariant every start in starts[..count] { start + strip <= sources.levels.size }
+    invariant every at in number * block_bytes..out.size { out[at] == (old out)[at] }
+    invariant every at in 0..min(number * block_bytes, sources.levels.size / strip * strip_bytes) {
+      if sources.is_as_shown(edge, shown, at, (old out)[at]) {
+        out[at] == sources.byte(edge, at) or is_listed(starts[..count], at / strip_bytes)
+      }
     }
 
+    first = number * block_size
+    to_blend = copy_block(edge, block, first, sources, edit out, shown)
     if to_blend != 0 {
+      spec (listed, before) = (starts[..count], count)
       count += list_strips(to_blend, first, edit starts[count..count + 64])
+      prove starts[..count] == listed + starts[before..count]
+      proof lists_join(listed, starts[before..count])
     }
   }
 
@@ -110,6 +142,51 @@ simd fn draw_batch(edge: Edge, ramp: Ramp, sources: Sources, edit out: [u8], sho
   starts[count] = 0
   if count > 0 { blend(ramp, starts[..count + lookahead], sources, edit out) }
   if sources.levels.size % strip > 0 { blend_leftovers(ramp, sources, edit out) }
+}
+
+// Copies the strips of a block that have come clear of the edge, and returns those to be blended.
+inline fn copy_block(
+  edge: Edge,
+  block: Block,
+  first: Size,
+  sources: Sources,
+  edit out: [u8],
+  shown: Front?,
+) -> u64 {
+  require out.size == sources.from.size, first <= sources.levels.size
+  proved require sources.is_outlined(), first % block_size == 0
+  proved require sources.blocks.get(first / block_size) == block
+  claim every k in 0..64 {
+    if has_bit(result, k) { first + (k + 1) * strip <= sources.levels.size }
+  }
+
+  claim every at in 0..out.size {
+    if at / block_bytes != first / block_size { out[at] == (old out)[at] }
+  }
+
+  claim every at in first * 4
+      ..min(first * 4 + block_bytes, sources.levels.size / strip * strip_bytes) {
+    if sources.is_as_shown(edge, shown, at, (old out)[at]) {
+      out[at] == sources.byte(edge, at) or has_bit(result, at / strip_bytes % 64)
+    }
+  } by {
+    sides_are_true(edge, sources, at)
+    if shown is some(front) { sides_are_true(Edge { ..edge, front }, sources, at) }
+  }
+
+  whole_strips = (sources.levels.size - first) / strip
+  present = if whole_strips < 64 { (u64(1) << whole_strips) - 1 } else { u64.max_value() }
+  prove every k in 0..64 { has_bit(present, k) == (k < whole_strips) }
+  now = sides(block, edge.front, edge.width)
+  before = if shown is some(front) { sides(block, front, edge.width) } else { unknown }
+
+  to_blend = present & now.begun & now.unfinished
+  undone = present & before.begun & ~now.begun
+  finished = present & before.unfinished & ~now.unfinished
+  if (undone | finished).count_ones() <= few_copies { return to_blend | undone | finished }
+  copy_strips(undone, first, sources.from, edit out)
+  copy_strips(finished, first, sources.to, edit out)
+  to_blend
 }
 
 // Blending gives the same bytes as copying, and for a few strips is quicker than stopping to copy.
@@ -130,10 +207,23 @@ inline fn sides(block: Block, front: Front, width: Width) -> Sides {
 
 inline fn copy_strips(strips: u64, first: Size, source: [u8], edit out: [u8]) {
   require out.size == source.size
+  proved require first % block_size == 0
+  claim every i in 0..out.size {
+    out[i]
+      == if has_bit(strips, i / strip_bytes - first / strip) { source[i] } else { (old out)[i] }
+  }
 
   var left = strips
   while left != 0 {
     decreases left
+    invariant every k in 0..64 {
+      if has_bit(left, k) { has_bit(strips, k) }
+    }
+
+    invariant every i in 0..out.size {
+      k = i / strip_bytes - first / strip
+      out[i] == if has_bit(strips, k) and not has_bit(left, k) { source[i] } else { (old out)[i] }
+    }
 
     at = (first + first_set_bit(left) * strip) * 4
     out[at..at + strip * 4].copy_from(source[at..at + strip * 4])
@@ -145,16 +235,49 @@ inline fn copy_strips(strips: u64, first: Size, source: [u8], edit out: [u8]) {
 // with no branch to mispredict, and may leave other numbers after them.
 inline fn list_strips(strips: u64, first: Size, edit starts: [u16]) -> Size {
   require starts.size == 64, first + block_size <= 1 << 16
+  proved require first % strip == 0
+  claim result <= 64
+  claim every start in starts[..result] { is_start_of(strips, first, start) }
+  claim every k in 0..64 {
+    if has_bit(strips, k) { is_listed(starts[..result], first / strip + k) }
+  }
 
   var count: Size = 0
   for byte in 0..8 {
+    invariant count <= byte * 8
+    invariant every start in starts[..count] { is_start_of(strips, first, start) }
+    invariant every k in 0..byte * 8 {
+      if has_bit(strips, k) { is_listed(starts[..count], first / strip + k) }
+    }
+
     bits = u8.wrap(strips >> (byte * 8))
-    edit eight = starts[count..count + 8]
-    for k in 0..8 { eight[k] = offsets[bits][k] +% u16(first + byte * 8 * strip) }
-    count += bits.count_ones()
+    spec (listed, before) = (starts[..count], count)
+    count += list_eight(bits, first + byte * 8 * strip, edit starts[count..count + 8])
+    prove starts[..count] == listed + starts[before..count]
+    proof lists_join(listed, starts[before..count])
+    prove every k in 0..8 { has_bit(bits, k) == has_bit(strips, byte * 8 + k) }
   }
 
   count
+}
+
+inline fn list_eight(strips: u8, first: Size, edit starts: [u16]) -> Size {
+  require starts.size == 8, first + 8 * strip <= 1 << 16
+  proved require first % strip == 0
+  claim result <= 8
+  claim every i in 0..result { is_start_of(strips, first, starts[i]) } by {
+    offsets_list_strips(strips)
+  }
+
+  claim every k in 0..8 {
+    if has_bit(strips, k) { is_listed(starts[..result], first / strip + k) }
+  } by {
+    offsets_list_strips(strips)
+    prove if has_bit(strips, k) { starts[..result][bits_below(strips, k)] == first + k * strip }
+  }
+
+  for k in 0..8 { starts[k] = offsets[strips][k] +% u16(first) }
+  strips.count_ones()
 }
 
 // For each set of eight strips, their first pixels.
@@ -181,6 +304,11 @@ const lookahead = 16
 // Blends the strips at all but the last `lookahead` of these pixels.
 simd fn blend(ramp: Ramp, starts: [u16], sources: Sources, edit out: [u8]) {
   require out.size == sources.from.size
+  claim every at in 0..out.size {
+    out[at] == sources.byte(ramp.edge, at)
+      or out[at] == (old out)[at]
+        and not is_listed(starts[..starts.size - lookahead], at / strip_bytes)
+  }
 
   simd512.enable()
   Sources { levels, from, to, .. } = sources
@@ -190,6 +318,13 @@ simd fn blend(ramp: Ramp, starts: [u16], sources: Sources, edit out: [u8]) {
   var covers = ramp.covers(levels, starts[0])
   if ramp.strength == 0 {
     for i in 0..starts.size - lookahead {
+      invariant starts[i] + strip <= levels.size
+      invariant every k in 0..strip { covers[k] == plain.cover(ramp.edge, levels[starts[i] + k]) }
+      invariant every at in 0..out.size {
+        out[at] == sources.byte(ramp.edge, at)
+          or out[at] == (old out)[at] and not is_listed(starts[..i], at / strip_bytes)
+      }
+
       prefetch(starts[i + lookahead], sources, out)
       next = ramp.covers(levels, starts[i + 1])
       fade_strip(ramp, covers, from, to, starts[i], edit out)
@@ -197,6 +332,13 @@ simd fn blend(ramp: Ramp, starts: [u16], sources: Sources, edit out: [u8]) {
     }
   } else {
     for i in 0..starts.size - lookahead {
+      invariant starts[i] + strip <= levels.size
+      invariant every k in 0..strip { covers[k] == plain.cover(ramp.edge, levels[starts[i] + k]) }
+      invariant every at in 0..out.size {
+        out[at] == sources.byte(ramp.edge, at)
+          or out[at] == (old out)[at] and not is_listed(starts[..i], at / strip_bytes)
+      }
+
       prefetch(starts[i + lookahead], sources, out)
       next = ramp.covers(levels, starts[i + 1])
       tint_strip(ramp, covers, from, to, starts[i], edit out)
@@ -217,6 +359,14 @@ inline fn prefetch(at: Size, sources: Sources, out: [u8]) {
 // Pads the last few pixels out to a whole strip.
 simd fn blend_leftovers(ramp: Ramp, sources: Sources, edit out: [u8]) {
   require out.size == sources.from.size
+  claim every at in 0..out.size {
+    out[at]
+      == if at / strip_bytes < sources.levels.size / strip {
+        (old out)[at]
+      } else {
+        sources.byte(ramp.edge, at)
+      }
+  }
 
   count = sources.levels.size % strip
   var levels = [u16(0); strip], blended = [u8(0); strip * 4]

@@ -142,7 +142,6 @@ test "a whole block is copied, from either scene" {
 }
 
 test "a whole block matches, on one core too" {
-  set_max_claim_steps(20_000_000)
   var rng = random.new(5)
   levels = List.filled_by(block_size + 1, at => u16(at * 30))
   edge = Edge { front: 40_000, width: 20_000, tint: teal, strength: 100 }

@@ -64,13 +64,13 @@ pub fn Picture.filled(extent: Extent, color: Color) -> Picture {
 
 pub fn Picture.rgba(self) -> [u8] { @bytes.value }
 
-internal fn Picture.painted(extent: Extent, brush: pure fn(edit [u8])) -> Picture {
+internal inline fn Picture.painted(extent: Extent, brush: pure fn(edit [u8])) -> Picture {
   var bytes = List.filled(extent.area() * 4, u8(0))
   brush(edit bytes)
   Picture { extent, bytes: Frozen.of(bytes) }
 }
 
 // Changes the pixels in place, after copying them if another Picture shares them.
-internal fn Picture.paint(edit self, brush: pure fn(edit [u8])) {
+internal inline fn Picture.paint(edit self, brush: pure fn(edit [u8])) {
   @bytes.edit_value((edit bytes) => brush(edit bytes))
 }

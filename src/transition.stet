@@ -49,6 +49,8 @@ pub fn Transition.frame(self, progress: Fraction) -> Picture {
 
 // Turns this transition's frame for the moment `shown` into the one for `progress`.
 internal fn Transition.update(self, edit frame: Picture, shown: Fraction, progress: Fraction) {
+  require frame.extent == @from.extent
+
   edge = @style.edge_at(progress)
   shown_front = @style.edge_at(shown).front
   frame.paint((edit rgba) => kernel.draw_in_parallel(edge, @sources(), edit rgba, shown_front))
