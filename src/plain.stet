@@ -76,6 +76,14 @@ pub spec fn byte(edge: Edge, cover: Share, channel: Channel, from: u8, to: u8) -
 
 pub type Channel = Int where 0 <= it < 4
 
+pub proof fn ends_are_the_scenes(edge: Edge, levels: [u16], from: [u8], to: [u8]) {
+  require from.size == levels.size * 4, to.size == from.size
+  claim every at in 0..from.size {
+    found = byte(edge, cover(edge, levels[at / 4]), at % 4, from[at], to[at])
+    (edge.front > 0 or found == from[at]) and (edge.front < white + edge.width or found == to[at])
+  }
+}
+
 // A darker pixel is never behind a lighter one, and no pixel turns back as the front moves on.
 pub proof fn darker_and_later_are_further_on(early: Edge, late: Edge, light: u16, dark: u16) {
   require late.width == early.width, late.strength == early.strength
@@ -98,4 +106,21 @@ proof fn tinting_keeps_order(less: Share, more: Share, strength: Share) {
   require less <= more
   claim tinted(less, strength).to <= tinted(more, strength).to
   claim tinted(less, strength).from >= tinted(more, strength).from
+}
+
+// With no tint, a larger share of the new scene never takes a channel further from it.
+pub proof fn fading_keeps_order(
+  less: Shares,
+  more: Shares,
+  from: u8,
+  tint: u8,
+  other_tint: u8,
+  to: u8,
+) {
+  require less.from + less.to == 256, more.from + more.to == 256, less.tint == 0, more.tint == 0
+  require less.to <= more.to
+  claim (Int(blend(more, from, other_tint, to)) - to).abs()
+    <= (Int(blend(less, from, tint, to)) - to).abs()
+
+  prove more.from * (Int(from) - to).abs() <= less.from * (Int(from) - to).abs()
 }

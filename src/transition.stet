@@ -1,9 +1,12 @@
 // A change from one scene to another, which can be drawn at any moment and in any order.
 
-import ./edge { Fraction, Style }
+part proofs/frames
+
+import ./edge { Fraction, Style, edge_only_moves_on }
 import ./kernel
 import ./mask { Mask }
 import ./picture { Picture, Problem }
+import ./plain
 
 pub type Transition {
   pub readonly from: Picture,
@@ -19,6 +22,12 @@ pub fn Transition.new(
   style: Style = Style {},
 ) -> Transition fails Problem {
   claim succeeds == (old to.extent == old from.extent and old mask.extent == old from.extent)
+  claim if succeeds {
+    result.from == old from
+      and result.to == old to
+      and result.mask == old mask
+      and identical(result.style, style)
+  }
 
   from.extent.check_same(to.extent)
   from.extent.check_same(mask.extent)
@@ -30,11 +39,20 @@ internal fn Transition.between(self, take from: Picture, take to: Picture) -> Tr
   Transition { ..self, from, to }
 }
 
+// True if these are the plain version's bytes for this moment.
+pub spec fn Transition.is_frame(self, progress: Fraction, rgba: [u8]) -> Bool {
+  opaque
+
+  rgba.size == @from.rgba().size
+    and plain.is_frame(@style.edge_at(progress), @mask.levels(), @from.rgba(), @to.rgba(), rgba)
+}
+
 // Returns the old scene at 0.0, and the new one at 1.0.
 pub fn Transition.frame(self, progress: Fraction) -> Picture {
   claim if progress == 0.0 { result == @from }
   claim if progress == 1.0 { result == @to }
   claim result.extent == @from.extent
+  claim @is_frame(progress, result.rgba()) by { ends_are_the_scenes(self, result.rgba()) }
 
   // The ends share their scene's pixels, and cost nothing.
   if progress == 0.0 { return @from }
@@ -50,7 +68,10 @@ pub fn Transition.frame(self, progress: Fraction) -> Picture {
 // Turns this transition's frame for the moment `shown` into the one for `progress`.
 internal fn Transition.update(self, edit frame: Picture, shown: Fraction, progress: Fraction) {
   require frame.extent == @from.extent
+  claim frame.extent == @from.extent
+  claim if @is_frame(shown, (old frame).rgba()) { @is_frame(progress, frame.rgba()) }
 
+  proof edge_only_moves_on(@style, min(shown, progress), max(shown, progress))
   edge = @style.edge_at(progress)
   shown_front = @style.edge_at(shown).front
   frame.paint((edit rgba) => kernel.draw_in_parallel(edge, @sources(), edit rgba, shown_front))
@@ -58,6 +79,17 @@ internal fn Transition.update(self, edit frame: Picture, shown: Fraction, progre
 
 // Writes a frame into the caller's own RGBA buffer, without allocating.
 pub fn Transition.draw(self, progress: Fraction, edit rgba: [u8]) fails Problem {
+  claim succeeds == (rgba.size == @from.extent.area() * 4)
+  claim if succeeds { @is_frame(progress, rgba) } else { rgba == old rgba }
+  claim if succeeds and progress == 0.0 { rgba == @from.rgba() } by {
+    ends_are_the_scenes(self, rgba)
+  }
+
+  claim if succeeds and progress == 1.0 { rgba == @to.rgba() } by {
+    ends_are_the_scenes(self, rgba)
+  }
+
+  claim never panics
   claim never allocates
 
   if rgba.size != @from.rgba().size { fail :wrong_length(@from.rgba().size, rgba.size) }
