@@ -1,9 +1,9 @@
 // Plays transitions for a reader, who may click ahead, skip or turn back at any moment.
 
-import ./edge { Style }
+import ./edge { Fraction, Style }
 import ./mask { Mask }
 import ./picture { Picture, Problem }
-import ./transition { Transition }
+import ./transition { Transition, each_moment_has_one_frame, ends_are_the_scenes }
 
 pub type Span = Duration where it >= 0s
 
@@ -21,7 +21,10 @@ pub type Player {
   canvas: Picture? = none,
 }
   claim if @trip is some(trip) { @frame.extent == trip.whole.from.extent }
-  claim if @canvas is some(canvas) { canvas.extent == @frame.extent }
+  claim if @canvas is some(canvas) { canvas == @frame }
+
+  // The screen always has the plain version's frame for the time, which each redraw relies on.
+  claim if @trip is some(trip) and trip.length > 0s { trip.shows(@frame) }
 
   // The screen never rests on a half-changed picture.
   claim if @trip is some(trip) and not trip.is_moving { @frame == trip.goal() }
@@ -40,6 +43,16 @@ type Trip {
 
   // Until it has, the frame shares its pixels with a scene or with `interrupted`.
   has_drawn: Bool = false,
+}
+  claim if @interrupted is some(picture) { picture.extent == @whole.from.extent }
+  claim (if @interrupted is none { 0s } else { 0s - @length }) <= @time <= @length
+  claim @is_moving or @interrupted is none and @time == (if @is_forward { @length } else { 0s })
+  claim if @has_drawn { @is_moving and @length > 0s }
+
+spec fn Trip.shows(self, frame: Picture) -> Bool {
+  require @length > 0s
+
+  @leg().is_frame(@progress(), frame.rgba())
 }
 
 pub fn Player.new(take scene: Picture) -> Player {
@@ -79,6 +92,7 @@ pub fn Player.go_to(edit self, scene: Picture, mask: Mask, length: Span, style: 
 
   whole = Transition(@scene(), scene, mask, style)
   @trip = Trip { whole, interrupted: if @is_playing() { @frame } else { none }, length }
+  proof if @trip is some(trip) { ends_are_the_scenes(trip.leg(), @frame.rgba()) }
 }
 
 // Lets time pass, and brings `frame` up to date.
@@ -109,6 +123,7 @@ pub fn Player.skip(edit self) {
   edit trip = @trip else return
   if trip.has_drawn {
     trip.play_to(trip.end(), edit @frame)
+    proof ends_are_the_scenes(trip.leg(), @frame.rgba())
     @canvas = @frame
   } else if trip.is_moving {
     @canvas = none
@@ -121,6 +136,7 @@ pub fn Player.skip(edit self) {
   // A later reversal goes straight from one scene to the other.
   trip.interrupted = none
   trip.time = if trip.is_forward { trip.length } else { 0s }
+  proof ends_are_the_scenes(trip.whole, @frame.rgba())
 }
 
 // Plays the latest transition the other way, from wherever it is, even if it has ended. It does
@@ -150,15 +166,27 @@ fn Trip.time_left(self) -> Duration {
 
 // Moves to another time, and turns the frame for this one into the frame for that.
 fn Trip.play_to(edit self, time: Duration, edit frame: Picture) {
+  proved require @length > 0s, @is_moving, frame.extent == @whole.from.extent, @shows(frame)
+  proved require time <= @length, time >= 0s or @interrupted is not none and time >= 0s - @length
+  claim identical(self, Trip { ..old self, time })
+  claim frame.extent == @whole.from.extent and @shows(frame)
+
   var shown = @progress()
   if (time < 0s) != @is_before_click() {
     // One leg ends on the picture that the other starts from.
     at_click = if @is_before_click() { 1.0 } else { 0.0 }
     @leg().update(edit frame, shown, at_click)
     shown = 1.0 - at_click
+    proof {
+      ends_are_the_scenes(@leg(), frame.rgba())
+      prove @leg().is_frame(at_click, frame.rgba())
+      prove @interrupted is some(picture) and frame.rgba() == picture.rgba()
+    }
   }
 
   @time = time
+  proof ends_are_the_scenes(@leg(), frame.rgba())
+  prove @leg().is_frame(shown, frame.rgba())
   @leg().update(edit frame, shown, @progress())
 }
 
@@ -166,6 +194,8 @@ fn Trip.is_before_click(self) -> Bool { @time < 0s }
 
 // The transition that's playing at this time.
 fn Trip.leg(self) -> Transition {
+  claim never panics
+
   picture = @interrupted else return @whole
   if @is_before_click() {
     @whole.between(@whole.from, picture)
@@ -174,7 +204,12 @@ fn Trip.leg(self) -> Transition {
   }
 }
 
-fn Trip.progress(self) -> F64 {
+fn Trip.progress(self) -> Fraction {
+  proved require @length > 0s
+  claim if @time == 0s or @time == 0s - @length { result == 0.0 }
+  claim if @time == @length { result == 1.0 }
+  claim never panics
+
   into_leg = if @is_before_click() { @time + @length } else { @time }
   F64(into_leg.micros()) / F64(@length.micros())
 }
