@@ -1,11 +1,16 @@
 // Plays transitions for a reader, who may click ahead, skip or turn back at any moment.
 
+part proofs/playing
+
 import ./edge { Fraction, Style }
 import ./mask { Mask }
 import ./picture { Picture, Problem }
 import ./transition { Transition, each_moment_has_one_frame, ends_are_the_scenes }
 
 pub type Span = Duration where it >= 0s
+
+// The longest Duration, which outlasts any transition.
+const eternity = Duration.from_ms(Int.max_value())
 
 // It reads no clock. The caller says how much time has passed, and then shows `frame`.
 pub type Player {
@@ -76,6 +81,26 @@ spec fn Player.other_scene(self) -> Picture {
   if trip.is_forward { trip.whole.from } else { trip.whole.to }
 }
 
+// How many microseconds it has yet to play.
+pub spec fn Player.micros_left(self) -> Int {
+  trip = @trip else return 0
+  if trip.is_forward {
+    trip.length.micros() - trip.time.micros()
+  } else {
+    trip.time.micros() + trip.micros_before_click()
+  }
+}
+
+// How many it would take from one scene to the other.
+spec fn Player.micros_in_all(self) -> Int {
+  trip = @trip else return 0
+  trip.micros_before_click() + trip.length.micros()
+}
+
+spec fn Trip.micros_before_click(self) -> Int {
+  if @interrupted is none { 0 } else { @length.micros() }
+}
+
 // Starts a transition from the picture on screen, even if that's in the middle of another one. With
 // a length of 0s, the next `advance` cuts straight to the scene.
 pub fn Player.go_to(edit self, scene: Picture, mask: Mask, length: Span, style: Style = Style {})
@@ -84,6 +109,7 @@ pub fn Player.go_to(edit self, scene: Picture, mask: Mask, length: Span, style: 
   claim @frame == old @frame
   claim if succeeds { @is_playing() and @scene() == scene } else { identical(self, old self) }
   claim if succeeds { @other_scene() == (old self).scene() }
+  claim if succeeds { @micros_left() == length.micros() }
 
   // The new transition's first frame is the very picture that was on screen.
   claim if succeeds {
@@ -98,6 +124,19 @@ pub fn Player.go_to(edit self, scene: Picture, mask: Mask, length: Span, style: 
 // Lets time pass, and brings `frame` up to date.
 pub fn Player.advance(edit self, elapsed: Span) {
   claim @scene() == (old self).scene() and @other_scene() == (old self).other_scene()
+
+  // It finishes on time, neither sooner nor later.
+  claim @is_playing() == (elapsed.micros() < (old self).micros_left() and elapsed < eternity)
+  claim if @is_playing() {
+    @micros_left() == (old self).micros_left() - elapsed.micros()
+  }
+
+  // Nothing but the time moves, so the frames are all from the transition that was set up.
+  claim if @is_playing() {
+    @trip is some(now)
+      and old @trip is some(before)
+      and identical(now, Trip { ..before, time: now.time, has_drawn: true })
+  }
 
   edit trip = @trip else return
   if not trip.is_moving { return }
@@ -144,6 +183,7 @@ pub fn Player.skip(edit self) {
 pub fn Player.reverse(edit self) {
   claim @frame == old @frame
   claim @scene() == (old self).other_scene() and @other_scene() == (old self).scene()
+  claim @micros_left() == (old self).micros_in_all() - (old self).micros_left()
 
   edit trip = @trip else return
   trip.is_moving = true

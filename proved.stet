@@ -1,0 +1,62 @@
+// Rules about several calls on a player, in a caller's terms. Each function makes the real calls
+// from any state that a player can be in, and is proved to find that the rule held.
+
+import ./src/edge { Style }
+import ./src/mask { Mask }
+import ./src/picture { Picture }
+import ./src/player { Player, Span, only_frame }
+import ./src/transition { Transition, each_moment_has_one_frame }
+
+// However the time is cut into ticks, the reader sees the transition from the very picture that was
+// on screen at the click, and then the scene that they asked for, as soon as the time is up.
+pub fn plays_from_the_screen(
+  take player: Player,
+  scene: Picture,
+  mask: Mask,
+  length: Span,
+  style: Style,
+  ticks: [Span],
+) -> Bool {
+  require scene.extent == player.frame.extent, mask.extent == scene.extent, ticks.size > 0
+  claim succeeds and result
+
+  expected = Transition(player.frame, scene, mask, style)
+  player.go_to(scene, mask, length, style)
+  var played: Span = 0s
+  for at, tick in ticks {
+    invariant if player.is_playing() {
+      player.is_showing(expected, played, length) and (at == 0 or played < length)
+    } else {
+      played >= length and player.frame == scene
+    }
+
+    invariant player.scene() == scene
+
+    player.advance(tick)
+    played += tick
+  }
+
+  if played >= length { return not player.is_playing() and player.frame == scene }
+  progress = F64(played.micros()) / F64(length.micros())
+  proof each_moment_has_one_frame(
+    expected,
+    progress,
+    player.frame.rgba(),
+    expected.frame(progress).rgba(),
+  )
+  player.is_playing() and player.frame == expected.frame(progress)
+}
+
+// Playing on, reversing and playing as long again comes back to the very same picture.
+pub fn reversing_retraces(take player: Player, elapsed: Span) -> Bool {
+  claim result
+
+  spec before = player
+  on_screen = player.frame
+  player.advance(elapsed)
+  if not player.is_playing() { return true }
+  player.reverse()
+  player.advance(elapsed)
+  proof only_frame(before, player.frame)
+  player.frame == on_screen
+}
