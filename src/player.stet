@@ -116,6 +116,8 @@ pub fn Player.go_to(edit self, scene: Picture, mask: Mask, length: Span, style: 
     @trip is some(trip) and trip.time == 0s and trip.leg().frame(0.0) == old @frame
   }
 
+  claim never panics
+
   whole = Transition(@scene(), scene, mask, style)
   @trip = Trip { whole, interrupted: if @is_playing() { @frame } else { none }, length }
   proof if @trip is some(trip) { ends_are_the_scenes(trip.leg(), @frame.rgba()) }
@@ -138,6 +140,8 @@ pub fn Player.advance(edit self, elapsed: Span) {
       and identical(now, Trip { ..before, time: now.time, has_drawn: true })
   }
 
+  claim never panics
+
   edit trip = @trip else return
   if not trip.is_moving { return }
   if elapsed >= trip.time_left() { return @skip() }
@@ -158,6 +162,7 @@ pub fn Player.advance(edit self, elapsed: Span) {
 pub fn Player.skip(edit self) {
   claim @frame == (old self).scene() and not @is_playing()
   claim @other_scene() == (old self).other_scene()
+  claim never panics
 
   edit trip = @trip else return
   if trip.has_drawn {
@@ -184,6 +189,7 @@ pub fn Player.reverse(edit self) {
   claim @frame == old @frame
   claim @scene() == (old self).other_scene() and @other_scene() == (old self).scene()
   claim @micros_left() == (old self).micros_in_all() - (old self).micros_left()
+  claim never panics
 
   edit trip = @trip else return
   trip.is_moving = true

@@ -53,6 +53,7 @@ pub fn Transition.frame(self, progress: Fraction) -> Picture {
   claim if progress == 1.0 { result == @to }
   claim result.extent == @from.extent
   claim @is_frame(progress, result.rgba()) by { ends_are_the_scenes(self, result.rgba()) }
+  claim never panics
 
   // The ends share their scene's pixels, and cost nothing.
   if progress == 0.0 { return @from }
