@@ -1,6 +1,7 @@
 // Gray masks, which say in what order the pixels of a scene change.
 
 part combining, ink, lattice, paper, rebalancing, shapes, ties
+part proofs/pace
 
 import parallel
 import random

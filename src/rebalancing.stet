@@ -13,11 +13,11 @@ pub fn Mask.rebalanced(self) -> Mask {
 }
 
 // The part of the picture that's darker than a level, plus half of the part that's the same.
-spec fn fair_level(levels: [u16], level: Int) -> Int {
+spec fn fair_level(levels: [Int], level: Int) -> Int {
   (darker_than(levels, level) + darker_than(levels, level + 1)) * 32_768 / max(levels.size, 1)
 }
 
-spec fn darker_than(levels: [u16], limit: Int) -> Int { levels.count(level => level < limit) }
+spec fn darker_than(levels: [Int], limit: Int) -> Int { levels.count(level => level < limit) }
 
 pub proof fn rebalancing_keeps_order(mask: Mask, dark: Size, light: Size) {
   require dark < mask.levels().size, light < mask.levels().size
@@ -65,7 +65,7 @@ fn even_out(counts: [Size], before: Size, area: Size) -> List<u16> {
   evened
 }
 
-spec fn same_as(levels: [u16], wanted: Int) -> Int { levels.count(level => level == wanted) }
+spec fn same_as(levels: [Int], wanted: Int) -> Int { levels.count(level => level == wanted) }
 
 fn histogram(levels: [u16]) -> List<Size> {
   claim result.size == 65_536

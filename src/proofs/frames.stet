@@ -65,6 +65,21 @@ pub proof fn darker_and_later_bytes_are_further_on(
   }
 }
 
+// A hard edge has changed just the pixels below its front, which keeps step with the progress.
+pub proof fn hard_edge_splits_the_levels(transition: Transition, progress: Fraction, at: Size) {
+  spec front = transition.style.edge_at(progress).front
+  spec is_passed = transition.mask.levels()[at / 4] < front
+
+  require transition.style.softness == 0.0, at < transition.from.rgba().size
+
+  claim (F64(front) - progress * 65_536.0).abs() <= 0.500_001
+  claim transition.frame(progress).rgba()[at]
+    == if is_passed { transition.to.rgba()[at] } else { transition.from.rgba()[at] }
+
+  prove transition.style.edge_at(progress).width == 1
+  byte_of_frame(transition, progress, at)
+}
+
 proof fn byte_of_frame(transition: Transition, progress: Fraction, at: Size) {
   spec edge = transition.style.edge_at(progress)
 
