@@ -18,21 +18,64 @@ pub fn Mask.rebalanced_by(self, tie_breaker: Mask) -> Mask fails Problem {
   Mask.outlined(@extent, grays)
 }
 
+// Each pixel's level and then its tie breaker, as one number to order it by.
+spec fn keys_of(levels: [u16], tie_breakers: [u16]) -> [Int] {
+  opaque
+
+  require tie_breakers.size == levels.size
+  claim result.size == levels.size
+  claim every at in 0..levels.size { result[at] == levels[at] * 65_536 + tie_breakers[at] }
+
+  range_list(0, levels.size).map(at => levels[at] * 65_536 + tie_breakers[at])
+}
+
+// True if each pixel has the level of its key's rank.
+spec fn is_ranked(grays: [u16], keys: [Int]) -> Bool {
+  grays.size == keys.size and every at in 0..keys.size { grays[at] == fair_level(keys, keys[at]) }
+}
+
 data Ranked { at: Size, key: u32 }
 
 fn rank_by_sorting(levels: [u16], tie_breakers: [u16]) -> List<u16> {
   require tie_breakers.size == levels.size
+  claim is_ranked(result, keys_of(levels, tie_breakers))
 
+  spec keys = keys_of(levels, tie_breakers)
   var pixels = List.filled_by(levels.size, at => {
     Ranked { at, key: (u32(levels[at]) << 16) | u32(tie_breakers[at]) }
   })
 
+  prove every at in 0..keys.size { pixels[at].at == at and pixels[at].key == keys[at] }
+  spec unsorted = pixels
   pixels.sort_by_int(pixel => pixel.key)
-  var grays = List.filled(pixels.size, u16(0)), darker: Size = 0
-  for tied in pixels.chunks_by(pixel => pixel.key) {
-    level = rank_level(darker, tied.size, pixels.size)
-    for pixel in tied { grays[pixel.at] = level }
-    darker += tied.size
+  proof sorting_keeps_the_keys(unsorted, pixels, keys)
+
+  var grays = List.filled(pixels.size, u16(0)), start: Size = 0
+  while start < pixels.size {
+    invariant start <= pixels.size and grays.size == pixels.size
+    invariant start == 0 or start == pixels.size or pixels[start - 1].key < pixels[start].key
+    invariant every i in 0..start { grays[pixels[i].at] == fair_level(keys, keys[pixels[i].at]) }
+
+    var end = start + 1
+    while end < pixels.size and pixels[end].key == pixels[start].key {
+      invariant start < end <= pixels.size and pixels[end - 1].key == pixels[start].key
+
+      end += 1
+    }
+
+    level = rank_level(start, end - start, pixels.size)
+    prove level == fair_level(keys, pixels[start].key) by {
+      sorted_place_is_a_count(pixels, start, pixels[start].key)
+      sorted_place_is_a_count(pixels, end, pixels[start].key + 1)
+    }
+
+    for next in start..end {
+      invariant every i in 0..next { grays[pixels[i].at] == fair_level(keys, keys[pixels[i].at]) }
+
+      grays[pixels[next].at] = level
+    }
+
+    start = end
   }
 
   grays
