@@ -5,6 +5,12 @@ part of mask
 // Like `rebalanced`, but pixels of one gray change in the order of a second mask. This suits a mask
 // that was painted in a few flat tones.
 pub fn Mask.rebalanced_by(self, tie_breaker: Mask) -> Mask fails Problem {
+  claim succeeds == (tie_breaker.extent == @extent)
+  claim if succeeds {
+    result.extent == @extent
+      and is_ranked(result.levels(), keys_of(@levels(), tie_breaker.levels()))
+  }
+
   @extent.check_same(tie_breaker.extent)
   area = @extent.area()
 
@@ -85,82 +91,292 @@ fn rank_by_sorting(levels: [u16], tie_breakers: [u16]) -> List<u16> {
 // then ranked, and the parts collect their ranks in the order that they handed them over.
 fn rank_by_counting(levels: [u16], tie_breakers: [u16], size: Size) -> List<u16> {
   require tie_breakers.size == levels.size, size > 0
-
-  area = levels.size
+  claim is_ranked(result, keys_of(levels, tie_breakers))
 
   // This holds each part's groups, until the new levels take their place.
-  var grays = List.filled(area, u16(0))
-  var ends = List.filled(area.ceil_div(size), List<Size>())
+  var grays = List.filled(levels.size, u16(0))
+  var ends = group_parts(levels, tie_breakers, size, edit grays)
+  bounds = bounds_of(ends, size, proof_only(levels))
+  ranks = rank_groups(grays, ends, bounds, size, proof_only(levels), proof_only(tie_breakers))
+  turn_to_places(edit ends, bounds, size, proof_only(levels))
+  collect_parts(levels, ranks, size, edit ends, edit grays)
+  grays
+}
+
+// For each part, a number for each level.
+type Tables = List<List<Size>>
+
+fn group_parts(levels: [u16], tie_breakers: [u16], size: Size, edit grouped: [u16]) -> Tables {
+  require tie_breakers.size == levels.size, grouped.size == levels.size, size > 0
+  claim are_ends(result, levels, size)
+  claim every part in 0..result.size {
+    is_grouped(
+      part_of(grouped, part, size),
+      part_of(levels, part, size),
+      part_of(tie_breakers, part, size),
+    )
+  }
+
+  var ends = List.filled(levels.size.ceil_div(size), List<Size>())
   parallel.each_index(ends.size, part => {
+    invariant every done in 0..part { is_ends(ends[done], part_of(levels, done, size)) }
+    invariant every done in 0..part {
+      is_grouped(
+        part_of(grouped, done, size),
+        part_of(levels, done, size),
+        part_of(tie_breakers, done, size),
+      )
+    }
+
     ends[part] = group(
       levels.chunk_up_to(part, size),
       tie_breakers.chunk_up_to(part, size),
-      edit grays.chunk_up_to(part, size),
+      edit grouped.chunk_up_to(part, size),
     )
   })
 
-  // A level's pixels have the places from its bound up to the next, with the parts' in order.
-  var bounds = List.filled(65_537, 0)
-  for part_ends in ends {
-    for level in 0..65_536 { bounds[level + 1] += part_ends[level] }
-  }
-
-  var ranks = List.filled(area, u16(0))
-  parallel.parts(edit ranks, bounds, (level, edit tied) => {
-    var at: Size = 0
-    for part, part_ends in ends {
-      members = grays.chunk_up_to(part, size)[start_of(part_ends, level)..part_ends[level]]
-      tied[at..at + members.size].copy_from(members)
-      at += members.size
-    }
-
-    rank_ties(edit tied, bounds[level], area)
-  })
-
-  // From here on, each part's table says where its next pixel of each level is in `ranks`.
-  for level in reverse 0..65_536 {
-    var place = bounds[level]
-    for edit part_ends in ends {
-      count = part_ends[level] - start_of(part_ends, level)
-      part_ends[level] = place
-      place += count
-    }
-  }
-
-  parallel.each_index(ends.size, part => {
-    collect(
-      levels.chunk_up_to(part, size),
-      ranks,
-      edit ends[part],
-      edit grays.chunk_up_to(part, size),
-    )
-  })
-
-  grays
+  ends
 }
 
 // Puts the tie breakers in order of their pixels' levels, and returns where each level's end.
 fn group(levels: [u16], tie_breakers: [u16], edit grouped: [u16]) -> List<Size> {
   require tie_breakers.size == levels.size, grouped.size == levels.size
+  claim is_ends(result, levels) and is_grouped(grouped, levels, tie_breakers)
 
   var places = tally(levels), darker: Size = 0
-  for edit place in places { (place, darker) = (darker, darker + place) }
+  for level, edit place in places {
+    invariant darker == darker_than(levels, level) and places.size == 65_536
+    invariant every done in 0..level { places[done] == darker_than(levels, done) }
+    invariant every left in level..65_536 { places[left] == same_as(levels, left) }
+
+    proof next_level(levels, level)
+    (place, darker) = (darker, darker + place)
+  }
+
   for at, level in levels {
+    invariant places.size == 65_536
+    invariant every other in 0..65_536 {
+      places[other] == darker_than(levels, other) + same_as(levels[..at], other)
+    }
+
+    invariant every done in 0..at { grouped[place_of(levels, done)] == tie_breakers[done] }
+
+    prove places[level] == place_of(levels, at)
+    prove every done in 0..at { place_of(levels, done) != place_of(levels, at) } by {
+      places_differ(levels, done, at)
+    }
+
     grouped[places[level]] = tie_breakers[at]
     places[level] += 1
+  }
+
+  prove every level in 0..65_536 { places[level] == darker_than(levels, level + 1) } by {
+    next_level(levels, level)
   }
 
   places
 }
 
-fn start_of(ends: [Size], level: Size) -> Size {
+// A level's pixels have the places from its bound up to the next, with the parts' in order.
+fn bounds_of(ends: Tables, size: Size, levels: ProofOnly<List<u16>>) -> List<Int> {
+  proved require size > 0, are_ends(ends, levels, size)
+  claim are_bounds(result, levels)
+
+  var bounds = List.filled(65_537, 0)
+  for part, part_ends in ends {
+    invariant are_bounds(bounds, levels[..edge_of(levels, part, size)])
+
+    spec before = bounds
+    for level in 0..65_536 { bounds[level + 1] += part_ends[level] }
+    prove every level in 0..=65_536 {
+      bounds[level] == darker_than(levels[..edge_of(levels, part + 1, size)], level)
+    } by {
+      parts_join(levels, part, size)
+      prove bounds[level] == before[level] + darker_than(part_of(levels, part, size), level)
+    }
+  }
+
+  bounds
+}
+
+// Returns the new level of the pixel at each place.
+fn rank_groups(
+  grouped: [u16],
+  ends: Tables,
+  bounds: [Int],
+  size: Size,
+  levels: ProofOnly<List<u16>>,
+  tie_breakers: ProofOnly<List<u16>>,
+) -> List<u16> {
+  proved require size > 0, levels.size == grouped.size, tie_breakers.size == grouped.size
+  proved require are_ends(ends, levels, size), are_bounds(bounds, levels)
+  proved require every part in 0..ends.size {
+    is_grouped(
+      part_of(grouped, part, size),
+      part_of(levels, part, size),
+      part_of(tie_breakers, part, size),
+    )
+  }
+
+  spec keys = keys_of(levels, tie_breakers)
+  claim result.size == grouped.size
+  claim every at in 0..levels.size { result[place_of(levels, at)] == fair_level(keys, keys[at]) }
+
+  area = grouped.size
+  var ranks = List.filled(area, u16(0))
+  parallel.parts(edit ranks, bounds, (level, edit tied) => {
+    invariant ranks.size == area
+    invariant every at in 0..levels.size {
+      if levels[at] < level { ranks[place_of(levels, at)] == fair_level(keys, keys[at]) }
+    }
+
+    gather(grouped, ends, size, level, edit tied, levels, tie_breakers)
+    rank_ties(edit tied, bounds[level], area)
+    prove every at in 0..levels.size {
+      if levels[at] == level {
+        tied[place_of(levels, at) - bounds[level]] == fair_level(keys, keys[at])
+      }
+    } by {
+      rank_among_ties(levels, tie_breakers, at)
+    }
+  })
+
+  ranks
+}
+
+// Copies out the tie breakers of one level's pixels.
+inline fn gather(
+  grouped: [u16],
+  ends: Tables,
+  size: Size,
+  level: Size,
+  edit tied: [u16],
+  levels: ProofOnly<List<u16>>,
+  tie_breakers: ProofOnly<List<u16>>,
+) {
+  proved require size > 0, levels.size == grouped.size, tie_breakers.size == grouped.size
+  proved require level < 65_536, are_ends(ends, levels, size)
+  proved require every part in 0..ends.size {
+    is_grouped(
+      part_of(grouped, part, size),
+      part_of(levels, part, size),
+      part_of(tie_breakers, part, size),
+    )
+  }
+
+  claim if tied.size == same_as(levels, level) { tied == ties_of(levels, tie_breakers, level) }
+
+  var at: Size = 0
+  for part, part_ends in ends {
+    spec done = edge_of(levels, part, size)
+
+    invariant at <= tied.size and tied[..at] == ties_of(levels[..done], tie_breakers[..done], level)
+
+    members = grouped.chunk_up_to(part, size)[start_of(part_ends, level)..part_ends[level]]
+    prove members
+        == ties_of(part_of(levels, part, size), part_of(tie_breakers, part, size), level) by {
+      prove grouped.chunk_up_to(part, size) == part_of(grouped, part, size)
+      group_is_the_ties(
+        part_of(grouped, part, size),
+        part_of(levels, part, size),
+        part_of(tie_breakers, part, size),
+        level,
+      )
+    }
+
+    proof ties_join(levels, tie_breakers, level, done, edge_of(levels, part + 1, size))
+    tied[at..at + members.size].copy_from(members)
+    at += members.size
+  }
+}
+
+inline fn start_of(ends: [Size], level: Size) -> Size {
   if level == 0 { 0 } else { ends[level - 1] }
+}
+
+// Afterward, each part's table says where its first pixel of each level is among the ranks.
+fn turn_to_places(edit ends: Tables, bounds: [Int], size: Size, levels: ProofOnly<List<u16>>) {
+  proved require size > 0, are_ends(ends, levels, size), are_bounds(bounds, levels)
+  claim ends.size == old ends.size
+  claim every part in 0..ends.size {
+    are_places(ends[part], levels, edge_of(levels, part, size), 0)
+  }
+
+  for level in reverse 0..65_536 {
+    invariant ends.size == old ends.size
+    invariant every part in 0..ends.size { is_turned(ends[part], levels, part, size, level) }
+
+    var place = bounds[level]
+    for part, edit part_ends in ends {
+      invariant ends.size == old ends.size
+      invariant place == next_place(levels, edge_of(levels, part, size), level)
+      invariant every other in 0..ends.size {
+        is_turned(ends[other], levels, other, size, if other < part { level } else { level + 1 })
+      }
+
+      proof {
+        unfold is_turned(part_ends, levels, part, size, level + 1)
+        next_level(part_of(levels, part, size), level)
+        parts_join(levels, part, size)
+      }
+
+      count = part_ends[level] - start_of(part_ends, level)
+      part_ends[level] = place
+      place += count
+      prove is_turned(part_ends, levels, part, size, level)
+    }
+  }
+}
+
+fn collect_parts(levels: [u16], ranks: [u16], size: Size, edit places: Tables, edit grays: [u16]) {
+  require grays.size == levels.size, size > 0
+  proved require ranks.size == levels.size, places.size == levels.size.ceil_div(size)
+  proved require every part in 0..places.size {
+    are_places(places[part], levels, edge_of(levels, part, size), 0)
+  }
+
+  claim every at in 0..levels.size { grays[at] == ranks[place_of(levels, at)] }
+
+  parallel.each_index(places.size, part => {
+    invariant places.size == old places.size
+    invariant every left in part..places.size { places[left] == (old places)[left] }
+    invariant every at in 0..edge_of(levels, part, size) {
+      grays[at] == ranks[place_of(levels, at)]
+    }
+
+    collect(
+      levels.chunk_up_to(part, size),
+      ranks,
+      edit places[part],
+      edit grays.chunk_up_to(part, size),
+    )
+
+    spec first = edge_of(levels, part, size)
+    prove every at in first..edge_of(levels, part + 1, size) {
+      grays[at] == ranks[place_of(levels, at)]
+    } by {
+      place_in_part(levels, first, edge_of(levels, part + 1, size), at)
+      prove levels.chunk_up_to(part, size) == part_of(levels, part, size)
+      prove grays.chunk_up_to(part, size)[at - first] == grays[at]
+    }
+  })
 }
 
 fn collect(levels: [u16], ranks: [u16], edit places: [Size], edit grays: [u16]) {
   require places.size == 65_536, grays.size == levels.size
+  claim every at, level in levels {
+    ranks.get((old places)[level] + same_as(levels[..at], level)) == grays[at]
+  }
 
   for at, level in levels {
+    invariant every other in 0..65_536 {
+      places[other] == (old places)[other] + same_as(levels[..at], other)
+    }
+
+    invariant every done in 0..at {
+      ranks.get((old places)[levels[done]] + same_as(levels[..done], levels[done])) == grays[done]
+    }
+
     grays[at] = ranks[places[level]]
     places[level] += 1
   }
@@ -171,8 +387,18 @@ const few_ties = 1536
 
 // Replaces the tie breakers of one level's pixels with those pixels' new levels.
 fn rank_ties(edit tied: [u16], darker: Size, area: Size) {
+  claim every at in 0..tied.size {
+    tied[at] == tied_level(old tied, (old tied)[at], darker, area)
+  }
+
   if tied.size > few_ties {
-    evened = even_out(tally(tied), darker, area)
+    counts = tally(tied)
+    proof counts_add_up(tied, counts, 65_536)
+    evened = even_out(counts, darker, area)
+    prove every gray in tied { evened[gray] == tied_level(tied, gray, darker, area) } by {
+      next_level(tied, gray)
+    }
+
     for edit gray in tied { gray = evened[gray] }
   } else if tied.size > 0 {
     rank_by_comparing(edit tied, darker, area)
@@ -181,14 +407,25 @@ fn rank_ties(edit tied: [u16], darker: Size, area: Size) {
 
 simd fn rank_by_comparing(edit tied: [u16], darker: Size, area: Size) {
   require tied.size <= few_ties
+  claim every at in 0..tied.size {
+    tied[at] == tied_level(old tied, (old tied)[at], darker, area)
+  }
 
   simd512.enable()
   grays = copy tied
   for start in 0..grays.size by 32 {
+    invariant every at in 0..min(start, tied.size) {
+      tied[at] == tied_level(grays, grays[at], darker, area)
+    }
+
     some_grays = grays[start..min(start + 32, grays.size)]
     var row = [u16(0); 32], below = [u16(0); 32], same = [u16(0); 32]
     row[..some_grays.size].copy_from(some_grays)
-    for other in grays {
+    for seen, other in grays {
+      invariant every k in 0..32 {
+        below[k] == darker_than(grays[..seen], row[k]) and same[k] == same_as(grays[..seen], row[k])
+      }
+
       for k in 0..32 {
         below[k] = if other < row[k] { below[k] +% 1 } else { below[k] }
         same[k] = if other == row[k] { same[k] +% 1 } else { same[k] }
@@ -196,6 +433,9 @@ simd fn rank_by_comparing(edit tied: [u16], darker: Size, area: Size) {
     }
 
     for k in 0..some_grays.size {
+      invariant every at in 0..start + k { tied[at] == tied_level(grays, grays[at], darker, area) }
+
+      proof next_level(grays, row[k])
       tied[start + k] = rank_level(darker + below[k], same[k], area)
     }
   }
