@@ -24,6 +24,23 @@ pub fn Mask.rebalanced_by(self, tie_breaker: Mask) -> Mask fails Problem {
   Mask.outlined(@extent, grays)
 }
 
+// A tie breaker never puts a lighter pixel before a darker one. It only orders those of one gray.
+pub proof fn breaking_ties_keeps_order(mask: Mask, tie_breaker: Mask, first: Size, second: Size) {
+  spec levels = mask.levels()
+  spec ties = tie_breaker.levels()
+
+  require tie_breaker.extent == mask.extent, first < levels.size, second < levels.size
+  require levels[first] < levels[second]
+    or levels[first] == levels[second] and ties[first] <= ties[second]
+
+  claim if mask.rebalanced_by(tie_breaker) returns ranked {
+    ranked.levels()[first] <= ranked.levels()[second]
+  }
+
+  keys = keys_of(levels, ties)
+  fair_levels_keep_order(keys, keys[first], keys[second])
+}
+
 // Each pixel's level and then its tie breaker, as one number to order it by.
 spec fn keys_of(levels: [u16], tie_breakers: [u16]) -> [Int] {
   opaque

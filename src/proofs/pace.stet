@@ -17,6 +17,29 @@ pub proof fn rebalancing_evens_the_pace(mask: Mask, front: Int, largest_tie: Siz
   ranks_are_on_pace(mask.levels(), mask.rebalanced().levels(), front, largest_tie, 0)
 }
 
+// With a tie breaker, the pace is off by at most half of the largest area that's tied in both
+// masks.
+pub proof fn breaking_ties_evens_the_pace(
+  mask: Mask,
+  tie_breaker: Mask,
+  front: Int,
+  largest_tie: Size,
+) {
+  require tie_breaker.extent == mask.extent, 0 <= front <= 65_536
+
+  spec keys = keys_of(mask.levels(), tie_breaker.levels())
+
+  require every key in keys { same_as(keys, key) <= largest_tie }
+
+  claim if mask.rebalanced_by(tie_breaker) returns ranked {
+    is_on_pace(ranked.levels(), front, largest_tie)
+  }
+
+  if mask.rebalanced_by(tie_breaker) returns ranked {
+    ranks_are_on_pace(keys, ranked.levels(), front, largest_tie, 0)
+  }
+}
+
 // Searches upward from `limit` for the first key that the front hasn't passed.
 proof fn ranks_are_on_pace(keys: [Int], levels: [u16], front: Int, largest_tie: Int, limit: Int) {
   require keys.size > 0, levels.size == keys.size, 0 <= front <= 65_536, 0 <= limit <= 1 << 32
