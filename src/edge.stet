@@ -34,6 +34,16 @@ pub data Edge {
 internal fn Style.edge_at(self, progress: Fraction) -> Edge {
   claim if progress == 0.0 { result.front == 0 }
   claim if progress == 1.0 { result.front == white + result.width }
+
+  // The plain version starts from this Edge too, so it has to follow from the style.
+  claim is_nearest(result.front, F64(white + result.width) * progress)
+  claim is_nearest(result.width - 1, F64(white - 1) * @softness)
+  claim if @tint is some(tint) {
+    result.tint == tint.color and is_nearest(result.strength, 256.0 * tint.strength)
+  } else {
+    result.strength == 0
+  }
+
   claim never panics
 
   width = 1 + part_of(white - 1, @softness)
@@ -46,11 +56,14 @@ internal fn Style.edge_at(self, progress: Fraction) -> Edge {
   }
 }
 
+spec fn is_nearest(whole: Int, exact: F64) -> Bool { (F64(whole) - exact).abs() <= 0.500_001 }
+
 // Rounds to the nearest whole number.
 fn part_of(whole: Int, fraction: Fraction) -> Int {
   require 0 <= whole <= 2 * white
   claim if fraction == 0.0 { result == 0 }
   claim if fraction == 1.0 { result == whole }
+  claim is_nearest(result, F64(whole) * fraction)
   claim never panics
 
   prove 0.0 <= F64(whole) * fraction <= F64(whole)

@@ -25,6 +25,11 @@ pub Mask is Equal
 
 // Takes a byte for each pixel, in rows from the top left.
 pub fn Mask.of_gray8(extent: Extent, grays: [u8]) -> Mask fails Problem {
+  claim succeeds == (grays.size == extent.width * extent.height)
+  claim if succeeds {
+    result.extent == extent and every at, gray in grays { result.levels()[at] == gray * 257 }
+  }
+
   Mask.of_gray16(extent, grays.map(gray => u16(gray) * 257))
 }
 

@@ -111,6 +111,12 @@ pub fn Player.go_to(edit self, scene: Picture, mask: Mask, length: Span, style: 
   claim if succeeds { @other_scene() == (old self).scene() }
   claim if succeeds { @micros_left() == length.micros() }
 
+  // Reversing an interruption goes on to the scene that was clicked past, which takes as long
+  // again.
+  claim if succeeds {
+    @micros_in_all() == length.micros() * if (old self).is_playing() { 2 } else { 1 }
+  }
+
   // The new transition's first frame is the very picture that was on screen.
   claim if succeeds {
     @trip is some(trip) and trip.time == 0s and trip.leg().frame(0.0) == old @frame
