@@ -82,16 +82,12 @@ inline fn Ramp.phase(self, depth: u16) -> u16 {
 
   spec exact = @reciprocal * 65_536 - @excess
   proof {
-    unfold is_reciprocal(exact, @width * @boost)
-    prove 0 <= depth * @boost <= @width * @boost
     reciprocal_is_exact(depth * @boost, @width * @boost, exact)
     boosting_keeps_the_ratio(depth, @width, @boost)
   }
 
   boosted = depth *% @boost
   guess = high_product(boosted, @reciprocal)
-  prove boosted == depth * @boost
-  prove boosted * exact == boosted * @reciprocal * 65_536 - boosted * @excess
   if boosted *% @reciprocal < high_product(boosted, @excess) { guess -% 1 } else { guess }
 }
 
@@ -110,7 +106,6 @@ inline fn Ramp.cover(self, level: u16) -> u16 {
   claim result == plain.cover(@edge, level)
 
   phase = @phase(min(@front.saturating_sub(level).saturating_add(@past_white), @width))
-  prove phase == plain.compare(@edge, level)
   high_product(phase +% phase, phase *% (384 -% phase))
 }
 
@@ -266,7 +261,6 @@ inline fn tint_strip(ramp: Ramp, covers: Row, from: [u8], to: [u8], at: Size, ed
           tint[k],
           ramp.odd_tint[k],
         )
-        prove pairs[k] == plain_pair(ramp.edge, cover, from, to, i)
       }
     }
 
@@ -285,18 +279,7 @@ inline fn store_pairs(pairs: Row, start: Size, edit out: [u8]) {
       }
   }
 
-  for k in 0..strip {
-    invariant every i in 0..out.size {
-      out[i]
-        == if start <= i < start + k * 2 {
-          half_of(pairs[(i - start) / 2], i - start)
-        } else {
-          (old out)[i]
-        }
-    }
-
-    out.store_le16(start + k * 2, pairs[k])
-  }
+  for k in 0..strip { out.store_le16(start + k * 2, pairs[k]) }
 }
 
 spec fn half_of(pair: u16, at: Int) -> Int {

@@ -119,7 +119,6 @@ simd fn draw_batch(edge: Edge, ramp: Ramp, sources: Sources, edit out: [u8], sho
   simd512.enable()
   var starts = [u16(0); batch * 64 + lookahead], count: Size = 0
   for number, block in sources.blocks {
-    invariant count <= number * 64
     invariant every start in starts[..count] { start + strip <= sources.levels.size }
     invariant every at in number * block_bytes..out.size { out[at] == (old out)[at] }
     invariant every at in 0..min(number * block_bytes, sources.levels.size / strip * strip_bytes) {
@@ -133,7 +132,6 @@ simd fn draw_batch(edge: Edge, ramp: Ramp, sources: Sources, edit out: [u8], sho
     if to_blend != 0 {
       spec (listed, before) = (starts[..count], count)
       count += list_strips(to_blend, first, edit starts[count..count + 64])
-      prove starts[..count] == listed + starts[before..count]
       proof lists_join(listed, starts[before..count])
     }
   }
@@ -245,15 +243,10 @@ inline fn list_strips(strips: u64, first: Size, edit starts: [u16]) -> Size {
   var count: Size = 0
   for byte in 0..8 {
     invariant count <= byte * 8
-    invariant every start in starts[..count] { is_start_of(strips, first, start) }
-    invariant every k in 0..byte * 8 {
-      if has_bit(strips, k) { is_listed(starts[..count], first / strip + k) }
-    }
 
     bits = u8.wrap(strips >> (byte * 8))
     spec (listed, before) = (starts[..count], count)
     count += list_eight(bits, first + byte * 8 * strip, edit starts[count..count + 8])
-    prove starts[..count] == listed + starts[before..count]
     proof lists_join(listed, starts[before..count])
     prove every k in 0..8 { has_bit(bits, k) == has_bit(strips, byte * 8 + k) }
   }
@@ -272,7 +265,6 @@ inline fn list_eight(strips: u8, first: Size, edit starts: [u16]) -> Size {
   claim every k in 0..8 {
     if has_bit(strips, k) { is_listed(starts[..result], first / strip + k) }
   } by {
-    offsets_list_strips(strips)
     prove if has_bit(strips, k) { starts[..result][bits_below(strips, k)] == first + k * strip }
   }
 
@@ -318,7 +310,6 @@ simd fn blend(ramp: Ramp, starts: [u16], sources: Sources, edit out: [u8]) {
   var covers = ramp.covers(levels, starts[0])
   if ramp.strength == 0 {
     for i in 0..starts.size - lookahead {
-      invariant starts[i] + strip <= levels.size
       invariant every k in 0..strip { covers[k] == plain.cover(ramp.edge, levels[starts[i] + k]) }
       invariant every at in 0..out.size {
         out[at] == sources.byte(ramp.edge, at)
@@ -332,7 +323,6 @@ simd fn blend(ramp: Ramp, starts: [u16], sources: Sources, edit out: [u8]) {
     }
   } else {
     for i in 0..starts.size - lookahead {
-      invariant starts[i] + strip <= levels.size
       invariant every k in 0..strip { covers[k] == plain.cover(ramp.edge, levels[starts[i] + k]) }
       invariant every at in 0..out.size {
         out[at] == sources.byte(ramp.edge, at)

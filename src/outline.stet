@@ -28,10 +28,6 @@ pub fn of(levels: [u16]) -> List<Block> {
 
   var blocks = List.filled(levels.size.ceil_div(block_size), Block {})
   blocks.parallel_chunks(32, (first, edit some_blocks) => {
-    invariant every pixel in 0..min(first * block_size, levels.size / strip * strip) {
-      blocks[pixel / block_size].allows(pixel / strip % 64, levels[pixel])
-    }
-
     for at, edit block in some_blocks {
       invariant every pixel in first * block_size
           ..min((first + at) * block_size, levels.size / strip * strip) {
@@ -50,12 +46,8 @@ simd fn Block.measure(edit self, levels: [u16]) {
   claim every at in 0..levels.size / strip * strip { @allows(at / strip, levels[at]) }
 
   for number in 0..levels.size / strip {
-    invariant every at in 0..number * strip { @allows(at / strip, levels[at]) }
-
     var darkest: u16 = white, lightest: u16 = 0
     for k in 0..strip {
-      invariant every at in number * strip..number * strip + k { darkest <= levels[at] <= lightest }
-
       darkest = min(darkest, levels[number * strip + k])
       lightest = max(lightest, levels[number * strip + k])
     }

@@ -5,7 +5,7 @@ part proofs/playing
 import ./edge { Fraction, Style }
 import ./mask { Mask }
 import ./picture { Picture, Problem }
-import ./transition { Transition, each_moment_has_one_frame, ends_are_the_scenes }
+import ./transition { Transition, ends_are_the_scenes }
 
 pub type Span = Duration where it >= 0s
 
@@ -231,7 +231,6 @@ fn Trip.play_to(edit self, time: Duration, edit frame: Picture) {
     shown = 1.0 - at_click
     proof {
       ends_are_the_scenes(@leg(), frame.rgba())
-      prove @leg().is_frame(at_click, frame.rgba())
       prove @interrupted is some(picture) and frame.rgba() == picture.rgba()
     }
   }

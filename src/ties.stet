@@ -68,23 +68,18 @@ fn rank_by_sorting(levels: [u16], tie_breakers: [u16]) -> List<u16> {
     Ranked { at, key: (u32(levels[at]) << 16) | u32(tie_breakers[at]) }
   })
 
-  prove every at in 0..keys.size { pixels[at].at == at and pixels[at].key == keys[at] }
   spec unsorted = pixels
   pixels.sort_by_int(pixel => pixel.key)
   proof sorting_keeps_the_keys(unsorted, pixels, keys)
 
   var grays = List.filled(pixels.size, u16(0)), start: Size = 0
   while start < pixels.size {
-    invariant start <= pixels.size and grays.size == pixels.size
+    // Each turn ranks a whole run of equal keys.
     invariant start == 0 or start == pixels.size or pixels[start - 1].key < pixels[start].key
     invariant every i in 0..start { grays[pixels[i].at] == fair_level(keys, keys[pixels[i].at]) }
 
     var end = start + 1
-    while end < pixels.size and pixels[end].key == pixels[start].key {
-      invariant start < end <= pixels.size and pixels[end - 1].key == pixels[start].key
-
-      end += 1
-    }
+    while end < pixels.size and pixels[end].key == pixels[start].key { end += 1 }
 
     level = rank_level(start, end - start, pixels.size)
     prove level == fair_level(keys, pixels[start].key) by {
@@ -136,7 +131,6 @@ fn group_parts(levels: [u16], tie_breakers: [u16], size: Size, edit grouped: [u1
 
   var ends = List.filled(levels.size.ceil_div(size), List<Size>())
   parallel.each_index(ends.size, part => {
-    invariant every done in 0..part { is_ends(ends[done], part_of(levels, done, size)) }
     invariant every done in 0..part {
       is_grouped(
         part_of(grouped, done, size),
@@ -164,14 +158,11 @@ fn group(levels: [u16], tie_breakers: [u16], edit grouped: [u16]) -> List<Size> 
   for level, edit place in places {
     invariant darker == darker_than(levels, level) and places.size == 65_536
     invariant every done in 0..level { places[done] == darker_than(levels, done) }
-    invariant every left in level..65_536 { places[left] == same_as(levels, left) }
 
-    proof next_level(levels, level)
     (place, darker) = (darker, darker + place)
   }
 
   for at, level in levels {
-    invariant places.size == 65_536
     invariant every other in 0..65_536 {
       places[other] == darker_than(levels, other) + same_as(levels[..at], other)
     }
@@ -187,10 +178,6 @@ fn group(levels: [u16], tie_breakers: [u16], edit grouped: [u16]) -> List<Size> 
     places[level] += 1
   }
 
-  prove every level in 0..65_536 { places[level] == darker_than(levels, level + 1) } by {
-    next_level(levels, level)
-  }
-
   places
 }
 
@@ -203,14 +190,7 @@ fn bounds_of(ends: Tables, size: Size, levels: ProofOnly<List<u16>>) -> List<Int
   for part, part_ends in ends {
     invariant are_bounds(bounds, levels[..edge_of(levels, part, size)])
 
-    spec before = bounds
     for level in 0..65_536 { bounds[level + 1] += part_ends[level] }
-    prove every level in 0..=65_536 {
-      bounds[level] == darker_than(levels[..edge_of(levels, part + 1, size)], level)
-    } by {
-      parts_join(levels, part, size)
-      prove bounds[level] == before[level] + darker_than(part_of(levels, part, size), level)
-    }
   }
 
   bounds
@@ -242,7 +222,6 @@ fn rank_groups(
   area = grouped.size
   var ranks = List.filled(area, u16(0))
   parallel.parts(edit ranks, bounds, (level, edit tied) => {
-    invariant ranks.size == area
     invariant every at in 0..levels.size {
       if levels[at] < level { ranks[place_of(levels, at)] == fair_level(keys, keys[at]) }
     }
@@ -320,12 +299,11 @@ fn turn_to_places(edit ends: Tables, bounds: [Int], size: Size, levels: ProofOnl
   }
 
   for level in reverse 0..65_536 {
-    invariant ends.size == old ends.size
+    // Going down keeps the end of the level below, which is where this one's group starts.
     invariant every part in 0..ends.size { is_turned(ends[part], levels, part, size, level) }
 
     var place = bounds[level]
     for part, edit part_ends in ends {
-      invariant ends.size == old ends.size
       invariant place == next_place(levels, edge_of(levels, part, size), level)
       invariant every other in 0..ends.size {
         is_turned(ends[other], levels, other, size, if other < part { level } else { level + 1 })
@@ -334,13 +312,11 @@ fn turn_to_places(edit ends: Tables, bounds: [Int], size: Size, levels: ProofOnl
       proof {
         unfold is_turned(part_ends, levels, part, size, level + 1)
         next_level(part_of(levels, part, size), level)
-        parts_join(levels, part, size)
       }
 
       count = part_ends[level] - start_of(part_ends, level)
       part_ends[level] = place
       place += count
-      prove is_turned(part_ends, levels, part, size, level)
     }
   }
 }
@@ -355,11 +331,7 @@ fn collect_parts(levels: [u16], ranks: [u16], size: Size, edit places: Tables, e
   claim every at in 0..levels.size { grays[at] == ranks[place_of(levels, at)] }
 
   parallel.each_index(places.size, part => {
-    invariant places.size == old places.size
     invariant every left in part..places.size { places[left] == (old places)[left] }
-    invariant every at in 0..edge_of(levels, part, size) {
-      grays[at] == ranks[place_of(levels, at)]
-    }
 
     collect(
       levels.chunk_up_to(part, size),
@@ -373,8 +345,6 @@ fn collect_parts(levels: [u16], ranks: [u16], size: Size, edit places: Tables, e
       grays[at] == ranks[place_of(levels, at)]
     } by {
       place_in_part(levels, first, edge_of(levels, part + 1, size), at)
-      prove levels.chunk_up_to(part, size) == part_of(levels, part, size)
-      prove grays.chunk_up_to(part, size)[at - first] == grays[at]
     }
   })
 }
@@ -388,10 +358,6 @@ fn collect(levels: [u16], ranks: [u16], edit places: [Size], edit grays: [u16]) 
   for at, level in levels {
     invariant every other in 0..65_536 {
       places[other] == (old places)[other] + same_as(levels[..at], other)
-    }
-
-    invariant every done in 0..at {
-      ranks.get((old places)[levels[done]] + same_as(levels[..done], levels[done])) == grays[done]
     }
 
     grays[at] = ranks[places[level]]
@@ -412,9 +378,7 @@ fn rank_ties(edit tied: [u16], darker: Size, area: Size) {
     counts = tally(tied)
     proof counts_add_up(tied, counts, 65_536)
     evened = even_out(counts, darker, area)
-    prove every gray in tied { evened[gray] == tied_level(tied, gray, darker, area) } by {
-      next_level(tied, gray)
-    }
+    prove every gray in tied { evened[gray] == tied_level(tied, gray, darker, area) }
 
     for edit gray in tied { gray = evened[gray] }
   } else if tied.size > 0 {
@@ -431,10 +395,6 @@ simd fn rank_by_comparing(edit tied: [u16], darker: Size, area: Size) {
   simd512.enable()
   grays = copy tied
   for start in 0..grays.size by 32 {
-    invariant every at in 0..min(start, tied.size) {
-      tied[at] == tied_level(grays, grays[at], darker, area)
-    }
-
     some_grays = grays[start..min(start + 32, grays.size)]
     var row = [u16(0); 32], below = [u16(0); 32], same = [u16(0); 32]
     row[..some_grays.size].copy_from(some_grays)
@@ -452,7 +412,6 @@ simd fn rank_by_comparing(edit tied: [u16], darker: Size, area: Size) {
     for k in 0..some_grays.size {
       invariant every at in 0..start + k { tied[at] == tied_level(grays, grays[at], darker, area) }
 
-      proof next_level(grays, row[k])
       tied[start + k] = rank_level(darker + below[k], same[k], area)
     }
   }

@@ -72,7 +72,6 @@ internal fn Transition.update(self, edit frame: Picture, shown: Fraction, progre
   claim frame.extent == @from.extent
   claim if @is_frame(shown, (old frame).rgba()) { @is_frame(progress, frame.rgba()) }
 
-  proof edge_only_moves_on(@style, min(shown, progress), max(shown, progress))
   edge = @style.edge_at(progress)
   shown_front = @style.edge_at(shown).front
   frame.paint((edit rgba) => kernel.draw_in_parallel(edge, @sources(), edit rgba, shown_front))
@@ -82,6 +81,8 @@ internal fn Transition.update(self, edit frame: Picture, shown: Fraction, progre
 pub fn Transition.draw(self, progress: Fraction, edit rgba: [u8]) fails Problem {
   claim succeeds == (rgba.size == @from.extent.area() * 4)
   claim if succeeds { @is_frame(progress, rgba) } else { rgba == old rgba }
+
+  // The ends are drawn like any other frame, and the plain version's are the scenes.
   claim if succeeds and progress == 0.0 { rgba == @from.rgba() } by {
     ends_are_the_scenes(self, rgba)
   }

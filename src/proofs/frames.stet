@@ -58,6 +58,8 @@ pub proof fn darker_and_later_bytes_are_further_on(
     levels[light / 4],
     levels[dark / 4],
   )
+
+  // Both bytes are the plain version's, so its order is theirs.
   byte_of_frame(transition, early, light)
   byte_of_frame(transition, late, dark)
   if transition.style.tint is none {

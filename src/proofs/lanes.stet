@@ -12,19 +12,11 @@ proof fn reciprocal_is_exact(depth: Int, width: Int, exact: Int) {
   prove (1 << 40) - width < exact * width <= 1 << 40
   prove depth * (1 << 40) - depth * width <= depth * exact * width <= depth * (1 << 40)
   prove quotient * width <= depth * 256 < (quotient + 1) * width
-  prove (depth * exact + 65_535) * width >= quotient * (1 << 32) * width
-  prove (depth * exact + 65_535) * width < (quotient + 1) * (1 << 32) * width
-  prove depth * exact + 65_535 >= quotient * (1 << 32)
-  prove depth * exact + 65_535 < (quotient + 1) * (1 << 32)
 }
 
 proof fn boosting_keeps_the_ratio(depth: Int, width: Int, boost: Int) {
   require depth >= 0, width > 0, boost > 0
   claim depth * boost * 256 / (width * boost) == depth * 256 / width
-
-  quotient = depth * 256 / width
-  prove quotient * width <= depth * 256 < (quotient + 1) * width
-  prove quotient * (width * boost) <= depth * boost * 256 < (quotient + 1) * (width * boost)
 }
 
 // The plain version's two bytes from this one on, as they're stored in a lane.
@@ -46,6 +38,7 @@ proof fn fades_a_pair(edge: Edge, cover: Share, from: [u8], to: [u8], at: Int) {
       + rounded_product((before & 255) -% (after & 255), share)
       + rounded_product((before >> 8) -% (after >> 8), share) * 256
 
+  // The low byte, and then the high one.
   fades_a_channel(edge, cover, at % 4, from[at], to[at])
   fades_a_channel(edge, cover, (at + 1) % 4, from[at + 1], to[at + 1])
 }
@@ -57,16 +50,16 @@ proof fn fades_a_channel(edge: Edge, cover: Share, channel: plain.Channel, from:
 
   prove i16.wrap(u16(from) -% u16(to)) == from - to
   prove i16.wrap(u16(cover) *% u16.wrap(-128)) == -128 * cover
-  prove plain.byte(edge, cover, channel, from, to)
-    == ((256 - cover) * from + cover * to + 128) / 256
 }
 
+// Two products of bytes, added with saturation, as the processor does it in one lane.
 spec fn weighed_sum(from_share: Int, from: Int, to_share: Int, to: Int) -> u16 {
   opaque
 
   u16.wrap((from_share * from + to_share * to).clamp(-32_768, 32_767))
 }
 
+// The tinted blend works on bytes that are flipped about 127, so that they fit a signed byte.
 proof fn tints_a_channel(
   edge: Edge,
   cover: Share,
@@ -88,12 +81,12 @@ proof fn tints_a_channel(
   color = edge.tint.rgba()[channel]
   scenes = min(shares.from, 255) * (127 - from) + min(shares.to, 255) * (127 - to)
   prove -32_768 <= scenes <= 32_767
-  prove sum == u16.wrap(scenes)
-  prove taken *% tint == u16.wrap(shares.tint * (127 - color))
-  total = scenes + shares.tint * (127 - color) + flipped_half
   mix = shares.from * from + shares.tint * color + shares.to * to
   prove plain.byte(edge, cover, channel, from, to) == (mix + 128) / 256
-  prove 0 <= mix <= 255 * 256
+
+  // The lane holds the mix upside down. A share of 256 is cut to 255 to fit a byte, and what that
+  // leaves out stays in the low byte, which is dropped.
+  total = scenes + shares.tint * (127 - color) + flipped_half
   if shares.from == 256 {
     prove total == 256 * (255 - from) + from
   } else if shares.to == 256 {
@@ -101,6 +94,4 @@ proof fn tints_a_channel(
   } else {
     prove total == 255 * 256 + 127 - mix
   }
-
-  prove sum +% taken *% tint +% flipped_half == total
 }

@@ -50,10 +50,10 @@ proof fn ranks_are_on_pace(keys: [Int], levels: [u16], front: Int, largest_tie: 
   claim is_on_pace(levels, front, largest_tie)
 
   if fair_level(keys, limit) < front {
-    prove limit < 1 << 32
     ranks_are_on_pace(keys, levels, front, largest_tie, limit + 1)
   } else {
     prove every at in 0..keys.size { (levels[at] < front) == (keys[at] < limit) } by {
+      // Ranking keeps the order, so the front splits the levels where the limit splits the keys.
       if keys[at] < limit {
         fair_levels_keep_order(keys, keys[at], limit - 1)
       } else {
@@ -64,7 +64,6 @@ proof fn ranks_are_on_pace(keys: [Int], levels: [u16], front: Int, largest_tie: 
     prove darker_than(levels, front) == darker_than(keys, limit)
     next_level(keys, limit)
     next_level(keys, limit - 1)
-    prove same_as(keys, limit) <= largest_tie and same_as(keys, limit - 1) <= largest_tie
     prove (darker_than(keys, limit) + darker_than(keys, limit + 1)) * 32_768 >= front * keys.size
     prove limit == 0
       or (darker_than(keys, limit - 1) + darker_than(keys, limit)) * 32_768 < front * keys.size

@@ -34,8 +34,5 @@ pub proof fn only_frame(player: Player, frame: Picture) {
 
   if player.trip is some(trip) and trip.length > 0s {
     ends_are_the_scenes(trip.leg(), player.frame.rgba())
-    if trip.shows(frame) {
-      each_moment_has_one_frame(trip.leg(), trip.progress(), frame.rgba(), player.frame.rgba())
-    }
   }
 }

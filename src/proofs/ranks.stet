@@ -8,14 +8,10 @@ proof fn sorting_keeps_the_keys(unsorted: [Ranked], sorted: [Ranked], keys: [Int
   claim every pixel in sorted { pixel.at < keys.size and pixel.key == keys[pixel.at] }
   claim every at in 0..keys.size {
     any i in 0..sorted.size { sorted[i].at == at }
-  } by {
-    prove sorted.has(unsorted[at])
   }
 
   claim every limit in 0..=1 << 32 {
     darker_than(keys, limit) == sorted.count(pixel => pixel.key < limit)
-  } by {
-    prove darker_than(keys, limit) == unsorted.count(pixel => pixel.key < limit)
   }
 }
 
@@ -24,9 +20,6 @@ proof fn sorted_place_is_a_count(pixels: [Ranked], place: Int, limit: Int) {
   require place == 0 or pixels[place - 1].key < limit
   require place == pixels.size or pixels[place].key >= limit
   claim pixels.count(pixel => pixel.key < limit) == place
-
-  prove pixels[..place].count(pixel => pixel.key < limit) == place
-  prove pixels[place..].count(pixel => pixel.key < limit) == 0
 }
 
 // Where a part of the picture begins.
@@ -40,12 +33,6 @@ spec fn part_of(levels: [u16], part: Int, size: Int) -> [u16] {
   require size > 0
 
   levels[edge_of(levels, part, size)..edge_of(levels, part + 1, size)]
-}
-
-proof fn parts_join(levels: [u16], part: Int, size: Int) {
-  require size > 0
-  claim levels[..edge_of(levels, part + 1, size)]
-    == levels[..edge_of(levels, part, size)] + part_of(levels, part, size)
 }
 
 // A pixel's place, if all were put in order of level and those of one level kept their order.
@@ -74,15 +61,13 @@ proof fn places_differ(levels: [u16], a: Int, b: Int) {
   require 0 <= a < b < levels.size
   claim place_of(levels, a) != place_of(levels, b)
 
-  if levels[a] < levels[b] {
-    prove darker_than(levels, levels[a] + 1) <= darker_than(levels, levels[b])
-  } else if levels[a] > levels[b] {
-    prove darker_than(levels, levels[b] + 1) <= darker_than(levels, levels[a])
-  } else {
+  // Pixels of different levels are in different groups.
+  if levels[a] == levels[b] {
     prove same_as(levels[..a], levels[a]) < same_as(levels[..b], levels[a])
   }
 }
 
+// True if each tie breaker is at its pixel's place.
 spec fn is_grouped(grouped: [u16], levels: [u16], tie_breakers: [u16]) -> Bool {
   opaque
 
@@ -91,6 +76,7 @@ spec fn is_grouped(grouped: [u16], levels: [u16], tie_breakers: [u16]) -> Bool {
     and every at in 0..levels.size { grouped[place_of(levels, at)] == tie_breakers[at] }
 }
 
+// True if the table says where each level's group ends.
 spec fn is_ends(ends: [Size], levels: [u16]) -> Bool {
   ends.size == 65_536 and every level in 0..65_536 { ends[level] == darker_than(levels, level + 1) }
 }
@@ -102,6 +88,7 @@ spec fn are_ends(ends: Tables, levels: [u16], size: Int) -> Bool {
     and every part in 0..ends.size { is_ends(ends[part], part_of(levels, part, size)) }
 }
 
+// True if the table says where each level's group starts, and then where the last one ends.
 spec fn are_bounds(bounds: [Int], levels: [u16]) -> Bool {
   bounds.size == 65_537
     and every level in 0..=65_536 { bounds[level] == darker_than(levels, level) }
@@ -155,7 +142,6 @@ proof fn group_is_the_ties(grouped: [u16], levels: [u16], tie_breakers: [u16], l
   claim grouped[darker_than(levels, level)..darker_than(levels, level + 1)]
     == ties_of(levels, tie_breakers, level)
 
-  next_level(levels, level)
   group_starts_with_ties(grouped, levels, tie_breakers, level, levels.size)
 }
 
@@ -177,8 +163,6 @@ proof fn group_starts_with_ties(
 
   if done > 0 {
     group_starts_with_ties(grouped, levels, tie_breakers, level, done - 1)
-    prove grouped[place_of(levels, done - 1)] == tie_breakers[done - 1]
-    unfold place_of(levels, done - 1)
   }
 }
 
@@ -189,6 +173,7 @@ spec fn tied_level(tied: [u16], gray: Int, darker: Int, area: Int) -> Int {
   (2 * darker + darker_than(tied, gray) + darker_than(tied, gray + 1)) * 32_768 / max(area, 1)
 }
 
+// Ranking a pixel among those of its own level gives its rank in the whole picture.
 proof fn rank_among_ties(levels: [u16], tie_breakers: [u16], at: Int) {
   require tie_breakers.size == levels.size, 0 <= at < levels.size
 
@@ -199,13 +184,12 @@ proof fn rank_among_ties(levels: [u16], tie_breakers: [u16], at: Int) {
   claim tied[place_of(levels, at) - darker] == tie_breakers[at]
   claim tied_level(tied, tie_breakers[at], darker, levels.size) == fair_level(keys, keys[at])
 
-  unfold place_of(levels, at)
-  next_level(levels, levels[at])
   ties_join(levels, tie_breakers, levels[at], at + 1, levels.size)
   keys_count_in_two_steps(levels, tie_breakers, levels[at], tie_breakers[at], levels.size)
   keys_count_in_two_steps(levels, tie_breakers, levels[at], tie_breakers[at] + 1, levels.size)
 }
 
+// The pixels before a key are those of darker levels, and those of its level with darker ties.
 proof fn keys_count_in_two_steps(
   levels: [u16],
   tie_breakers: [u16],
@@ -228,6 +212,4 @@ proof fn place_in_part(levels: [u16], first: Int, end: Int, at: Int) {
   require 0 <= first <= at < end <= levels.size
   claim place_of(levels, at)
     == next_place(levels, first, levels[at]) + same_as(levels[first..end][..at - first], levels[at])
-
-  unfold place_of(levels, at)
 }

@@ -24,7 +24,6 @@ proof fn sides_are_true(edge: Edge, sources: Sources, at: Size) {
   claim has_bit(found.unfinished, at / strip_bytes % 64) or sources.byte(edge, at) == sources.to[at]
 
   level = sources.levels[at / 4]
-  prove sources.blocks[at / block_bytes].allows(at / strip_bytes % 64, level)
   clear_of_the_edge(edge, level, at % 4, sources.from[at], sources.to[at])
 }
 
@@ -34,8 +33,6 @@ proof fn clear_of_the_edge(edge: Edge, level: u16, channel: plain.Channel, from:
   claim if level <= edge.front - edge.width { byte == to }
 
   prove if level > edge.front - (10 * edge.width).ceil_div(256) { plain.compare(edge, level) < 10 }
-  prove if level > edge.front - (10 * edge.width).ceil_div(256) { plain.cover(edge, level) == 0 }
-  prove if level <= edge.front - edge.width { plain.cover(edge, level) == 256 }
 }
 
 // True if the strip with this number is among these first pixels.
@@ -66,6 +63,7 @@ spec fn bits_below(bits: u8, bit: Int) -> Int {
 }
 
 proof fn offsets_list_strips(strips: u8) {
+  // Each of the table's 256 rows is checked on its own.
   claim lists_strips(offsets[strips], strips) by { cases strips }
   claim every i in 0..strips.count_ones() { is_start_of(strips, 0, offsets[strips][i]) } by {
     cases strips
