@@ -39,6 +39,7 @@ pub fn blend(shares: Shares, from: u8, tint: u8, to: u8) -> u8 {
 
   // Nothing flashes brighter or darker than its sources, and opaque scenes stay opaque.
   claim min(from, min(tint, to)) <= result <= max(from, max(tint, to))
+  claim if shares.tint == 0 { min(from, to) <= result <= max(from, to) }
 
   u8((shares.from * from + shares.tint * tint + shares.to * to + 128) / 256)
 }

@@ -51,6 +51,11 @@ pub proof fn darker_and_later_bytes_are_further_on(
     (Int(later) - to[dark]).abs() <= (Int(earlier) - to[light]).abs()
   }
 
+  // A style with no tint has a black one of no strength, which never darkens a pixel.
+  claim if transition.style.tint is none {
+    min(from[dark], to[dark]) <= later <= max(from[dark], to[dark])
+  }
+
   edge_only_moves_on(transition.style, early, late)
   plain.darker_and_later_are_further_on(
     transition.style.edge_at(early),
