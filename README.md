@@ -79,16 +79,36 @@ bench/novel.stet plays three chapters at 1920x1080, with 24 masks and 180 scene 
 Players, `frame` and large masks use all idle cores, and `STET_CORES` limits how many. `draw` stays on the caller's thread. A player redraws only the pixels near the edge, in place, so a `frame` that you keep past the next `advance` or `skip` costs a copy. Besides its scenes, a player holds one picture, or two after a click ahead.
 
 ## What's proved, and what's tested
-These are proved for every call that returns. Freedom from panics isn't proved, and some sizes and ranges are checked at run time.
-- `Transition.frame` is exactly the old scene at 0.0, and exactly the new one at 1.0.
-- Clicking ahead or reversing leaves the picture on screen as it was, and a new transition is set to start from that picture.
-- A player at rest shows exactly the scene that was last asked for, or after a reversal the one before it. Skipping brings it to rest, and a refused `go_to` changes nothing.
-- In the plain version (src/plain.stet), a darker pixel is never behind a lighter one, and no pixel turns back as the edge moves on. No channel is brighter or darker than all of the two scenes and the tint.
-- `rebalanced` gives each pixel the level of its rank in the picture, and never puts a lighter pixel before a darker one.
-- `Transition.draw` never allocates.
+The plain version (src/plain.stet) says what a frame looks like, one byte at a time. These are proved, for pictures of any size and for every style.
 
-These are only tested:
-- SIMD frames match the plain version byte for byte. That covers `draw`, including its first and last frames, the frames between the ends from `frame`, and all the frames that `advance` draws, which start in the last transition's buffer. The tests try every edge width, every number of leftover pixels, generated styles and clicks, and a full screen.
-- The edge never moves back as the progress grows, and a player finishes on time.
-- A rebalanced mask's hard edge is off an even pace by at most half of its largest area of one gray.
-- The built-in masks, combining, resizing and `rebalanced_by`. The shapes, paper, ink, mixing, resizing and `rebalanced_by` are compared level for level with plain versions (src/plain_masks.stet), at generated sizes and on a full screen.
+**Frames**
+- Every frame is the plain version's, byte for byte. That covers `frame`, `draw` and a player's `frame`, on one core or all, and however little of it is redrawn.
+- `frame` and `draw` give exactly the old scene at 0.0, and exactly the new one at 1.0.
+- The edge's place, width and tint are the nearest that it can get to the progress and the style, and it never moves back as the progress grows.
+- A darker pixel never has less of the new scene than a lighter one, or more of the old, and no pixel turns back as the progress grows. No channel is brighter or darker than all of the two scenes and the tint, if there is one.
+- `frame` and `draw` never panic, and `draw` never allocates. `draw` refuses just the buffers of the wrong length, and leaves them as they were.
+
+**Playing**
+- Clicking ahead or reversing leaves the picture on screen as it was.
+- After `go_to`, however the time is cut into ticks, the reader sees the frames of a transition from that very picture to the new scene. If the player is still playing after a tick, then reversing for as long comes back to the same picture. Both are written out as calls in proved.stet.
+- A player finishes on time in either direction, neither sooner nor later. The one exception is that an `advance` of the longest Duration ends any transition.
+- A player at rest shows exactly the scene that was last asked for, or after a reversal the one before it. Skipping brings it to rest.
+- `go_to` refuses just the scenes and masks of the wrong size, and then changes nothing. `go_to`, `advance`, `skip` and `reverse` never panic.
+
+**Masks**
+- `of_gray8` and `of_gray16` keep the artist's grays. Every mask's outline, by which the kernel skips pixels that are clear of the edge, is true to its levels.
+- `rebalanced` and `rebalanced_by` give each pixel the level of its rank in the picture, and never put a lighter pixel before a darker one. `rebalanced_by` gives the same ranks whether it sorts or counts.
+- With a hard edge, a rebalanced mask is off an even pace by at most half of its largest area of one gray, once the progress is rounded to a level. After `rebalanced_by`, it's half of the largest area that's one gray in both masks.
+
+**Where the proofs stop**
+- They're about the source, and not the machine code. They assume the claims of Stet's library, that a parallel loop gives a plain loop's result, and that memory doesn't run out.
+- The claims about masks are for calls that return. It isn't proved that making a mask or a picture never panics, or that drawing a frame ends.
+- That `draw` never allocates is checked in this package's builds, and not again in yours.
+- Ranges are checked at run time, and one that's broken panics. That goes for a progress, a softness, a share, a time and the shapes' arguments.
+
+**Only tested**
+- The built vector code matches the plain version, on the processor that runs the tests. They try every edge width, every number of leftover pixels, generated styles and clicks, and a full screen.
+- The plain version's soft edge and tint follow their curves in real numbers.
+- The built-in masks, combining and resizing. The shapes, paper, ink, mixing and resizing are compared level for level with plain versions (src/plain_masks.stet), at generated sizes and on a full screen.
+- A seed keeps its paper and its ink. The tests have the levels of small masks, and checksums for common screens.
+- Playing to and fro needs no new picture after the first transition.
