@@ -88,9 +88,10 @@ The plain version (src/plain.stet) says what a frame looks like, one byte at a t
 - A darker pixel never has less of the new scene than a lighter one, or more of the old, and no pixel turns back as the progress grows. No channel is brighter or darker than all of the two scenes and the tint, if there is one.
 - `frame` and `draw` never panic, and `draw` never allocates. `draw` refuses just the buffers of the wrong length, and leaves them as they were.
 
-**Playing**
+**Playing** (the rules about several calls are written out in proved.stet)
 - Clicking ahead or reversing leaves the picture on screen as it was.
-- After `go_to`, however the time is cut into ticks, the reader sees the frames of a transition from that very picture to the new scene. If the player is still playing after a tick, then reversing for as long comes back to the same picture. Both are written out as calls in proved.stet.
+- After `go_to`, however the time is cut into ticks, the reader sees the frames of a transition from that very picture to the new scene. If the player is still playing after a tick, then reversing for as long comes back to the same picture.
+- Reversing a transition that has ended, or was skipped, plays its mask and style backward between the two whole scenes, for its whole length.
 - A player finishes on time in either direction, neither sooner nor later. The one exception is that an `advance` of the longest Duration ends any transition.
 - A player at rest shows exactly the scene that was last asked for, or after a reversal the one before it. Skipping brings it to rest.
 - `go_to` refuses just the scenes and masks of the wrong size, and then changes nothing. `go_to`, `advance`, `skip` and `reverse` never panic.

@@ -60,3 +60,37 @@ pub fn reversing_retraces(take player: Player, elapsed: Span) -> Bool {
   proof only_frame(before, player.frame)
   player.frame == on_screen
 }
+
+// However a transition came to rest, reversing it then plays the same mask and style backward
+// between the two whole scenes, and takes its whole length.
+pub fn reverses_after_the_end(
+  take player: Player,
+  scene: Picture,
+  mask: Mask,
+  length: Span,
+  style: Style,
+  played: Span,
+  back: Span,
+) -> Bool {
+  require scene.extent == player.frame.extent, mask.extent == scene.extent
+  claim succeeds and result
+
+  expected = Transition(player.scene(), scene, mask, style)
+  player.go_to(scene, mask, length, style)
+  player.advance(played)
+  if player.is_playing() { player.skip() }
+  player.reverse()
+  player.advance(back)
+  if back >= length {
+    return not player.is_playing() and player.frame == expected.from
+  }
+
+  progress = F64((length - back).micros()) / F64(length.micros())
+  proof each_moment_has_one_frame(
+    expected,
+    progress,
+    player.frame.rgba(),
+    expected.frame(progress).rgba(),
+  )
+  player.is_playing() and player.frame == expected.frame(progress)
+}

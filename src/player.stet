@@ -34,6 +34,11 @@ pub type Player {
   // The screen never rests on a half-changed picture.
   claim if @trip is some(trip) and not trip.is_moving { @frame == trip.goal() }
 
+  // Only a click ahead changes the scenes, mask, style or length that a reversal would play.
+  claim every pub method except [go_to] {
+    if old @trip is some(before) { @remembers(before.whole, before.length) }
+  }
+
 // A trip's time runs from 0, where the screen was when the reader clicked, to `length`, at the next
 // scene. If that click interrupted another trip, the screen wasn't showing the previous scene, so
 // time also runs back from 0 to `-length`, where it is.

@@ -2,6 +2,11 @@
 
 part of player
 
+// True if this is its latest change of scene, whether or not that has ended.
+pub spec fn Player.remembers(self, whole: Transition, length: Span) -> Bool {
+  @trip is some(trip) and identical(trip.whole, whole) and trip.length == length
+}
+
 // True if it's this far into playing the transition forward.
 pub spec fn Player.is_showing(self, transition: Transition, time: Span, length: Span) -> Bool {
   @trip is some(trip)
