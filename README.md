@@ -91,6 +91,7 @@ The plain version (src/plain.stet) says what a frame looks like, one byte at a t
 **Playing** (the rules about several calls are written out in proved.stet)
 - Clicking ahead or reversing leaves the picture on screen as it was.
 - After `go_to`, however the time is cut into ticks, the reader sees the frames of a transition from that very picture to the new scene. If the player is still playing after a tick, then reversing for as long comes back to the same picture.
+- Reversing a click ahead goes back to the very picture that was on screen at the click. From there it plays the new mask and style backward, to the scene that was clicked past.
 - Reversing a transition that has ended, or was skipped, plays its mask and style backward between the two whole scenes, for its whole length.
 - A player finishes on time in either direction, neither sooner nor later. The one exception is that an `advance` of the longest Duration ends any transition.
 - A player at rest shows exactly the scene that was last asked for, or after a reversal the one before it. Skipping brings it to rest.

@@ -94,3 +94,42 @@ pub fn reverses_after_the_end(
   )
   player.is_playing() and player.frame == expected.frame(progress)
 }
+
+// Reversing a click ahead goes back to the very picture that was on screen at the click. From there
+// it plays the same mask and style backward, to the scene that was clicked past.
+pub fn reverses_past_the_click(
+  take player: Player,
+  scene: Picture,
+  mask: Mask,
+  length: Span,
+  style: Style,
+  played: Span,
+  beyond: Span,
+) -> Bool {
+  require scene.extent == player.frame.extent, mask.extent == scene.extent
+  require player.is_playing(), played < length, 0s < beyond < length
+  claim succeeds and result
+
+  expected = Transition(player.scene(), player.frame, mask, style)
+  player.go_to(scene, mask, length, style)
+  prove player.is_at(0s, expected.to)
+  spec clicked = player
+  player.advance(played)
+  prove player.is_at(played, expected.to)
+  player.reverse()
+  player.advance(played)
+  prove player.is_playing() and player.is_at(0s, expected.to)
+  proof only_frame(clicked, player.frame)
+  if player.frame != expected.to { return false }
+
+  player.advance(beyond)
+  prove player.is_playing() and player.is_at(0s - beyond, expected.to)
+  progress = F64((length - beyond).micros()) / F64(length.micros())
+  proof each_moment_has_one_frame(
+    expected,
+    progress,
+    player.frame.rgba(),
+    expected.frame(progress).rgba(),
+  )
+  player.is_playing() and player.frame == expected.frame(progress)
+}

@@ -200,6 +200,12 @@ pub fn Player.reverse(edit self) {
   claim @frame == old @frame
   claim @scene() == (old self).other_scene() and @other_scene() == (old self).scene()
   claim @micros_left() == (old self).micros_in_all() - (old self).micros_left()
+
+  // It keeps its place, and the picture that was on screen at the click.
+  claim if old @trip is some(before) {
+    @trip is some(now) and now.time == before.time and now.interrupted == before.interrupted
+  }
+
   claim never panics
 
   edit trip = @trip else return

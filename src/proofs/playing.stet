@@ -16,6 +16,11 @@ pub spec fn Player.is_showing(self, transition: Transition, time: Span, length: 
     and identical(trip.leg(), transition)
 }
 
+// True if its time is counted from a click ahead, which found this picture on screen.
+pub spec fn Player.is_at(self, time: Duration, on_screen: Picture) -> Bool {
+  @trip is some(trip) and trip.time == time and trip.interrupted == on_screen
+}
+
 // A player's frame is the only one for its time.
 pub proof fn only_frame(player: Player, frame: Picture) {
   claim if player.trip is some(trip) and trip.length > 0s and trip.shows(frame) {
