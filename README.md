@@ -109,7 +109,7 @@ The plain version (src/plain.stet) says what a frame looks like, one byte at a t
 - Ranges are checked at run time, and one that's broken panics. That goes for a progress, a softness, a share, a time and the shapes' arguments.
 
 **Only tested**
-- The built vector code matches the plain version, on the processor that runs the tests. They try every edge width, every number of leftover pixels, generated styles and clicks, and a full screen.
+- The built vector code matches the plain version, on the processor that runs the tests. They try every edge width, every number of leftover pixels, generated styles and clicks, and a full screen. The scripts in test/ run twice, with and without AVX-512.
 - The plain version's soft edge and tint follow their curves in real numbers.
 - The built-in masks, combining and resizing. The shapes, paper, ink, mixing and resizing are compared level for level with plain versions (src/plain_masks.stet), at generated sizes and on a full screen.
 - A seed keeps its paper and its ink. The tests have the levels of small masks, and checksums for common screens.
