@@ -3,6 +3,8 @@
 ## Open questions
 - **Where does reversing an interrupting transition lead?** It began on a half-changed picture, which is no place to stop. We go back to that picture, and then on to the scene that the reader clicked past.
 - **What should rebalancing do with a large patch of one gray?** Nothing says which of its pixels should go first. We keep it together, so it changes all at once, unless the artist gives a second mask to order it by.
+- **Should shrinking a mask average its pixels?** We sample it bilinearly, so shrinking to less than half skips some. From 3840x2160 to 1280x720, a line one pixel wide can vanish, and fine hatching can come out solid black. Averaging would count every pixel, but would turn both into grays that the artist didn't paint.
+- **Should a tint show where both scenes are transparent?** We take scenes to be whole backgrounds, so a tint is opaque. On a layer of characters, it then crosses the empty space too. It could be scaled by the scenes' alpha instead.
 
 ## Rules that must always hold
 1. The first frame is exactly the old scene, and the last is exactly the new one.
@@ -16,7 +18,8 @@
 ## Other rules
 - A player remembers one transition. Reversing twice heads for the new scene again, and going further back in the story is a `go_to`.
 - Reversing an interruption takes the time already played, and then the transition's whole length again to reach the scene that was clicked past. Once it has come to rest, it plays directly between the two scenes.
-- All four channels are blended as they're stored, with no gamma conversion. Scenes with transparency should be premultiplied, and a tint is opaque.
+- All four channels are blended as they're stored, with no gamma conversion. Scenes with transparency should be premultiplied.
 - A soft edge has to enter and leave the picture, so even a rebalanced mask eases in and out by its softness.
 - A blend has 256 steps, and a mask has 65,536 levels.
-- Resizing is bilinear, so shrinking a mask to less than half skips some of its pixels.
+- A hard edge has no room for a tint, and shows none.
+- A drop of ink that lands where ink has already spread starts no pool of its own, so asking for dozens of drops gives fewer pools.

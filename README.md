@@ -39,7 +39,7 @@ Darker pixels change first. Make masks while a chapter loads, and reuse them.
 | `a.darkest(b)`, `a.lightest(b)` | Each pixel goes with the earlier or the later mask |
 | `a.mixed(b, share)` | A weighted average |
 | `a.inverted()` | The opposite order, such as a closing iris |
-| `a.resized(extent)` | The mask, stretched to fit |
+| `a.resized(extent)` | The mask, stretched to fit. Shrinking it to less than half can lose thin lines |
 | `a.rebalanced()` | The same order at an even pace. Pixels of one gray still change together |
 | `a.rebalanced_by(b)` | The same, but pixels of one gray go in b's order. Use it on masks painted in flat tones |
 
@@ -111,6 +111,7 @@ The plain version (src/plain.stet) says what a frame looks like, one byte at a t
 **Only tested**
 - The built vector code matches the plain version, on the processor that runs the tests. They try every edge width, every number of leftover pixels, generated styles and clicks, and a full screen. The scripts in test/ run twice, with and without AVX-512.
 - The plain version's soft edge and tint follow their curves in real numbers.
+- A tint is opaque, and its red, green and blue go to the right channels.
 - The built-in masks, combining and resizing. The shapes, paper, ink, mixing and resizing are compared level for level with plain versions (src/plain_masks.stet), at generated sizes and on a full screen.
 - A seed keeps its paper and its ink. The tests have the levels of small masks, and checksums for common screens.
 - Playing to and fro needs no new picture after the first transition.
