@@ -59,8 +59,33 @@ test "masks combine pixel by pixel" {
 
 test "stretching fills in the grays between pixels" {
   expect strip([0, 400]).resized(Extent(4, 1)) == strip([0, 100, 300, 400])
+  expect strip([0, white]).resized(Extent(4, 1)) == strip([0, 16_384, 49_151, white])
   expect Mask.of_gray16(Extent(1, 2), [0, 400]).resized(Extent(1, 4)).levels() == [0, 100, 300, 400]
   expect strip([0, 100, 300, 400]).resized(Extent(2, 1)) == strip([50, 350])
+}
+
+test "shrinking averages all that a pixel covers" {
+  expect strip([0, white, white, white, white, white]).resized(Extent(2, 1))
+    == strip([43_690, white])
+  dot = Mask.of_gray8(Extent(3, 3), [255, 255, 255, 255, 0, 255, 255, 255, 255])
+  expect dot.resized(Extent(1, 1)) == strip([58_253])
+}
+
+test "a pixel that's partly covered counts by that part" {
+  expect strip([0, 10_000, 20_000, 30_000, 40_000]).resized(Extent(2, 1)) == strip([8000, 32_000])
+  expect strip([0, white, 0]).resized(Extent(2, 1)) == strip([21_845, 21_845])
+}
+
+test "an average is rounded once, and a half rounds up" {
+  expect strip([0, 0, 0, 2]).resized(Extent(1, 1)) == strip([1])
+  expect Mask.of_gray16(Extent(2, 2), [0, 0, 0, 1]).resized(Extent(1, 1)) == strip([0])
+}
+
+test "one side can shrink while the other grows" {
+  tall = Mask.of_gray16(Extent(2, 3), [0, 60_000, 0, 60_000, 12_000, 60_000])
+  expect tall.resized(Extent(4, 1)).levels() == [4000, 18_000, 46_000, 60_000]
+  wide = Mask.of_gray16(Extent(3, 2), [0, 0, 12_000, 60_000, 60_000, 60_000])
+  expect wide.resized(Extent(1, 4)).levels() == [4000, 18_000, 46_000, 60_000]
 }
 
 type Levels = List<u16> where it.size > 0
