@@ -86,6 +86,44 @@ pub fn mixed(levels: [u16], others: [u16], share: Fraction) -> List<u16> {
 }
 
 pub fn resized(levels: [u16], source: Extent, extent: Extent) -> List<u16> {
+  least = Extent {
+    width: min(source.width, extent.width),
+    height: min(source.height, extent.height),
+  }
+
+  stretched(averaged(levels, source, least), least, extent)
+}
+
+fn averaged(levels: [u16], source: Extent, extent: Extent) -> List<u16> {
+  require levels.size == source.area()
+
+  rows = List.filled_by(extent.height, y => slivers(y, extent.height, source.height))
+  columns = List.filled_by(extent.width, x => slivers(x, extent.width, source.width))
+  List.filled_by(extent.area(), at => {
+    var sum = 0, count = 0
+    for y, row_slivers in rows[at / extent.width] {
+      for x, column_slivers in columns[at % extent.width] {
+        sum += Int(levels[y * source.width + x]) * row_slivers * column_slivers
+        count += row_slivers * column_slivers
+      }
+    }
+
+    u16(sum / count + Int(2 * (sum % count) >= count))
+  })
+}
+
+// Cuts each row or column of the source into `count` slivers, and deals them out in order, so that
+// each of the result's gets as many. Returns how many this one has from each of the source's.
+fn slivers(index: Size, count: Side, source_count: Side) -> Map<Int, Int> {
+  var counts = Map<Int, Int>()
+  for sliver in index * source_count..(index + 1) * source_count {
+    counts.increment(sliver / count)
+  }
+
+  counts
+}
+
+fn stretched(levels: [u16], source: Extent, extent: Extent) -> List<u16> {
   require levels.size == source.area()
 
   List.filled_by(extent.area(), at => {
