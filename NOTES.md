@@ -3,7 +3,6 @@
 ## Open questions
 - **Where does reversing an interrupting transition lead?** It began on a half-changed picture, which is no place to stop. We go back to that picture, and then on to the scene that the reader clicked past.
 - **What should rebalancing do with a large patch of one gray?** Nothing says which of its pixels should go first. We keep it together, so it changes all at once, unless the artist gives a second mask to order it by.
-- **Should shrinking a mask average its pixels?** We sample it bilinearly, so shrinking to less than half skips some. From 3840x2160 to 1280x720, a line one pixel wide can vanish, and fine hatching can come out solid black. Averaging would count every pixel, but would turn both into grays that the artist didn't paint.
 - **Should a tint show where both scenes are transparent?** We take scenes to be whole backgrounds, so a tint is opaque. On a layer of characters, it then crosses the empty space too. It could be scaled by the scenes' alpha instead.
 
 ## Rules that must always hold
@@ -14,6 +13,8 @@
 5. A rebalanced mask spreads at an even pace, in the order that the artist drew.
 6. However the reader clicks, the screen comes to rest on a whole scene, and it's the one they asked for.
 7. A seed always gives the same paper and the same ink, for a given size and number of drops.
+8. When a mask shrinks and neither side grows, every pixel that the artist painted counts equally, so its average gray stays the same, to within half a level.
+9. A resized pixel is never darker or lighter than all of the pixels that it's made from, so the inside of a flat tone keeps exactly its gray.
 
 ## Other rules
 - A player remembers one transition. Reversing twice heads for the new scene again, and going further back in the story is a `go_to`.
@@ -21,5 +22,7 @@
 - All four channels are blended as they're stored, with no gamma conversion. Scenes with transparency should be premultiplied.
 - A soft edge has to enter and leave the picture, so even a rebalanced mask eases in and out by its softness.
 - A blend has 256 steps, and a mask has 65,536 levels.
+- Along a side that shrinks, by however little, each new pixel is the average of the stretch of the old mask that it covers. An old pixel that's partly covered counts by that part. When neither side grows, each level is the nearest to the exact average, and a half rounds up.
+- A side that grows is stretched by bilinear sampling. If the other side shrinks, that one is averaged first, and the level is within two of the exact answer.
 - A hard edge has no room for a tint, and shows none.
 - A drop of ink that lands where ink has already spread starts no pool of its own, so asking for dozens of drops gives fewer pools.

@@ -39,7 +39,7 @@ Darker pixels change first. Make masks while a chapter loads, and reuse them.
 | `a.darkest(b)`, `a.lightest(b)` | Each pixel goes with the earlier or the later mask |
 | `a.mixed(b, share)` | A weighted average |
 | `a.inverted()` | The opposite order, such as a closing iris |
-| `a.resized(extent)` | The mask, stretched to fit. Shrinking it to less than half can lose thin lines |
+| `a.resized(extent)` | The mask at another size. A side that grows is stretched. One that shrinks is averaged, so thin lines and hatching turn gray |
 | `a.rebalanced()` | The same order at an even pace. Pixels of one gray still change together |
 | `a.rebalanced_by(b)` | The same, but pixels of one gray go in b's order. Use it on masks painted in flat tones |
 
@@ -70,6 +70,7 @@ That saves seven animated PNGs in transitions-demo/, which a web browser plays. 
 | A player's frame of ink | 0.05 ms | 0.5 ms |
 | A player's frame in which every pixel is blended | 0.15 ms | 2.5 ms |
 | The same with `draw`, on one core | 0.5 ms | 3 ms |
+| `resized` down to 1280x720 | 1.3 ms | 2 ms |
 | `rebalanced` | 0.7 ms | 4 ms |
 | `Mask.ink` | 4 ms | 8 ms |
 | `rebalanced_by` | 5 ms | 23 ms |

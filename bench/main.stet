@@ -38,6 +38,7 @@ fn main() {
     ink = time_mask("making ink", () => Mask.ink(extent))
     _ = time_mask("mixing", () => ink.mixed(circle))
     _ = time_mask("resizing", () => ink.resized(extent))
+    _ = time_mask("shrinking to 1280x720", () => ink.resized(Extent(1280, 720)))
     _ = time_mask("rebalancing", () => circle.rebalanced())
     _ = time_mask("breaking ties", () => circle.rebalanced_by(ink))
 

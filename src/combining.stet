@@ -53,17 +53,32 @@ simd fn combine_band(a: [u16], b: [u16], edit band: [u16], combine: pure fn(u16,
   for at in 0..band.size { band[at] = combine(a[at], b[at]) }
 }
 
-// Stretches an artist's mask to fit the screen, by bilinear sampling.
+// Fits an artist's mask to the screen. It's averaged along a side that shrinks, so that every pixel
+// counts, and stretched along one that grows.
 pub fn Mask.resized(self, extent: Extent) -> Mask {
+  least = Extent {
+    width: min(@extent.width, extent.width),
+    height: min(@extent.height, extent.height),
+  }
+
+  if least == @extent { return @stretched(extent) }
+  shrunk = @shrunk(least)
+  if least == extent { shrunk } else { shrunk.stretched(extent) }
+}
+
+// Bilinear sampling, which would skip pixels along a side that shrank.
+fn Mask.stretched(self, extent: Extent) -> Mask {
+  require extent.width >= @extent.width, extent.height >= @extent.height
+
   columns = List.filled_by(extent.width, x => Sample.at(x, extent.width, @extent.width))
   Mask.outlined(
     extent,
-    in_bands(extent, (top, edit band) => @resize_band(extent, columns, top, edit band)),
+    in_bands(extent, (top, edit band) => @stretch_band(extent, columns, top, edit band)),
   )
 }
 
 // Each row of the source is stretched once, and then shared by the rows that lie next to it.
-fn Mask.resize_band(self, extent: Extent, columns: [Sample], top: Size, edit band: [u16]) {
+fn Mask.stretch_band(self, extent: Extent, columns: [Sample], top: Size, edit band: [u16]) {
   var above = Stretched { sums: List.filled(columns.size, u32(0)) }
   var below = Stretched { sums: List.filled(columns.size, u32(0)) }
   for y in 0..band.size / extent.width {

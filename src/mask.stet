@@ -1,6 +1,6 @@
 // Gray masks, which say in what order the pixels of a scene change.
 
-part combining, ink, lattice, paper, rebalancing, shapes, ties
+part combining, ink, lattice, paper, rebalancing, shapes, shrinking, ties
 part proofs/pace, proofs/ranks
 
 import parallel

@@ -19,6 +19,11 @@ fn main() {
     check("paper", Mask.paper(Extent(width, 600), width), plain.paper(Extent(width, 600), width))
   }
 
+  grain = Mask.paper(Extent(1921, 1081))
+  for extent in [Extent(1920, 1080), Extent(683, 385), Extent(3, 1)] {
+    check("shrunk", grain.resized(extent), plain.resized(grain.levels(), grain.extent, extent))
+  }
+
   for extent in [Extent(1921, 1081), Extent(701, 1003), Extent(100_003, 3), Extent(1, 300_007)] {
     seed = rng.below(1000)
     paper = Mask.paper(extent, seed)

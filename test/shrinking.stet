@@ -1,4 +1,4 @@
-// Shrinks masks from the size at which artists paint them.
+// Shrinks masks from the size at which artists paint them, and from the longest side allowed.
 
 import transitions { Extent, Mask }
 
@@ -30,5 +30,14 @@ fn main() {
   blank = painted(artboard, (_, _) => white)
   for extent in [Extent(1366, 768), Extent(3839, 2159), Extent(1, 1)] {
     check_flat("blank", blank.resized(extent), white)
+  }
+
+  longest = 1 << 23
+  for extent in [Extent(longest, 1), Extent(1, longest)] {
+    stripes = painted(extent, (x, y) => if (x + y) % 2 == 0 { 0 } else { white })
+    check_flat("long stripes", stripes.resized(Extent(1, 1)), 32_768)
+    check_flat("turned stripes", stripes.resized(Extent(extent.height, extent.width)), 32_768)
+    shorter = Extent(max(extent.width - 1, 1), max(extent.height - 1, 1))
+    check_flat("long blank", painted(extent, (_, _) => white).resized(shorter), white)
   }
 }
