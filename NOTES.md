@@ -1,9 +1,7 @@
 # Notes
 
 ## Open questions
-- **Where does reversing an interrupting transition lead?** It began on a half-changed picture, which is no place to stop. We go back to that picture, and then on to the scene that the reader clicked past.
-- **What should rebalancing do with a large patch of one gray?** Nothing says which of its pixels should go first. We keep it together, so it changes all at once, unless the artist gives a second mask to order it by.
-- **Should a tint show where both scenes are transparent?** We take scenes to be whole backgrounds, so a tint is opaque. On a layer of characters, it then crosses the empty space too. It could be scaled by the scenes' alpha instead.
+None.
 
 ## Rules that must always hold
 1. The first frame is exactly the old scene, and the last is exactly the new one.
@@ -18,9 +16,11 @@
 
 ## Other rules
 - A player remembers one transition. Reversing twice heads for the new scene again, and going further back in the story is a `go_to`.
-- Reversing an interruption takes the time already played, and then the transition's whole length again to reach the scene that was clicked past. Once it has come to rest, it plays directly between the two scenes.
+- Reversing a click ahead goes back to the picture at the click, and then on to the scene that was clicked past. That takes the time already played, and then the transition's whole length again. Once it has come to rest, it plays directly between the two scenes.
 - All four channels are blended as they're stored, with no gamma conversion. Scenes with transparency should be premultiplied.
-- A soft edge has to enter and leave the picture, so even a rebalanced mask eases in and out by its softness.
+- Scenes are whole pictures, so a tint is opaque even where both scenes are clear.
+- Rebalancing keeps a patch of one gray together, unless a second mask orders it.
+- A soft edge eases in and out by its softness, even on a rebalanced mask, since it has to enter and leave the picture.
 - A blend has 256 steps, and a mask has 65,536 levels.
 - Along a side that shrinks, by however little, each new pixel is the average of the stretch of the old mask that it covers. An old pixel that's partly covered counts by that part. When neither side grows, each level is the nearest to the exact average, and a half rounds up.
 - A side that grows is stretched by bilinear sampling. If the other side shrinks, that one is averaged first, and the level is within two of the exact answer.

@@ -43,7 +43,7 @@ Darker pixels change first. Make masks while a chapter loads, and reuse them.
 | `a.rebalanced()` | The same order at an even pace. Pixels of one gray still change together |
 | `a.rebalanced_by(b)` | The same, but pixels of one gray go in b's order. Use it on masks painted in flat tones |
 
-A `Style` sets the edge's `softness`, from 0.0 to 1.0, and may have a `tint` that pixels pass through as they change.
+A `Style` sets the edge's `softness`, from 0.0 to 1.0, and may have a `tint` that pixels pass through as they change. Scenes are whole pictures, so a tint is opaque even where both scenes are clear. Put characters onto their background first.
 
 ## Playing
 | A Player's | What it does |

@@ -22,6 +22,13 @@ test "the middle of a soft edge is half of each scene, or the tint" {
   expect pixel(Style { softness: 1.0, tint: faint }, 0.25, 0) == [128, 50, 25, 255]
 }
 
+test "a tint is opaque even where both scenes are clear" {
+  var out = [u8(0); 4]
+  edge = Style { softness: 1.0, tint: Tint { color: red } }.edge_at(0.25)
+  draw(edge, [0], [0, 0, 0, 0], [0, 0, 0, 0], edit out)
+  expect out == [255, 0, 0, 255]
+}
+
 // The whole numbers stand for this formula. They're rounded to 256ths at three points, and the
 // steepest part of the curve triples the first error and doubles the second.
 test "the shares follow the curve in real numbers" (width: u16, depth: u16, strength: u8) {
