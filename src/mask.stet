@@ -1,7 +1,7 @@
 // Gray masks, which say in what order the pixels of a scene change.
 
 part combining, ink, lattice, paper, rebalancing, shapes, shrinking, ties
-part proofs/pace, proofs/ranks
+part proofs/averages, proofs/pace, proofs/ranks
 
 import parallel
 import random
