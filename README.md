@@ -102,6 +102,7 @@ The plain version (src/plain.stet) says what a frame looks like, one byte at a t
 - `of_gray8` and `of_gray16` keep the artist's grays. Every mask's outline, by which the kernel skips pixels that are clear of the edge, is true to its levels.
 - `rebalanced` and `rebalanced_by` give each pixel the level of its rank in the picture, and never put a lighter pixel before a darker one. `rebalanced_by` gives the same ranks whether it sorts or counts.
 - With a hard edge, a rebalanced mask is off an even pace by at most half of its largest area of one gray, once the progress is rounded to a level. After `rebalanced_by`, it's half of the largest area that's one gray in both masks.
+- When `resized` shrinks a mask and neither side grows, each level is the nearest to the exact average of what it covers, and a half rounds up. It's never darker or lighter than all of the pixels that it covers, and the mask's average gray stays the same, to within half a level.
 
 **Where the proofs stop**
 - They're about the source, and not the machine code. They assume the claims of Stet's library, that a parallel loop gives a plain loop's result, and that memory doesn't run out.
@@ -113,6 +114,7 @@ The plain version (src/plain.stet) says what a frame looks like, one byte at a t
 - The built vector code matches the plain version, on the processor that runs the tests. They try every edge width, every number of leftover pixels, generated styles and clicks, and a full screen. The scripts in test/ run twice, with and without AVX-512.
 - The plain version's soft edge and tint follow their curves in real numbers.
 - A tint is opaque, and its red, green and blue go to the right channels.
-- The built-in masks, combining and resizing. The shapes, paper, ink, mixing and resizing are compared level for level with plain versions (src/plain_masks.stet), at generated sizes and on a full screen.
+- The built-in masks, combining, and resizing when a side grows or the size stays the same. The shapes, paper, ink, mixing and resizing are compared level for level with plain versions (src/plain_masks.stet), at generated sizes and on a full screen.
+- When a side grows, a level stays within the grays that it's made from. If the other side shrinks, it's also within two of the exact answer.
 - A seed keeps its paper and its ink. The tests have the levels of small masks, and checksums for common screens.
 - Playing to and fro needs no new picture after the first transition.
