@@ -10,14 +10,6 @@ proof fn nothing_between(values: [Int], index: Int, count: Int, from: Int, to: I
   if from < to { nothing_between(values, index, count, from, to - 1) }
 }
 
-proof fn places_in_row(extent: Extent, start: Int) {
-  require 0 <= start < extent.area(), start % extent.width == 0
-  claim start + extent.width <= extent.area() and start / extent.width < extent.height
-  claim every at in start..start + extent.width {
-    at % extent.width == at - start and at / extent.width == start / extent.width
-  }
-}
-
 // A shrunk pixel is never darker or lighter than all of the old ones that it covers.
 pub proof fn shrinking_stays_within_the_grays(
   mask: Mask,
@@ -40,7 +32,6 @@ pub proof fn shrinking_stays_within_the_grays(
 
   spec (width, height) = (mask.extent.width, mask.extent.height)
   spec sums = mask.weighed_columns(at / extent.width, extent.height)
-  prove at / extent.width < extent.height
   prove every x in 0..width {
     if overlap(at % extent.width, extent.width, x, width) > 0 {
       darkest * height <= sums[x] <= lightest * height
@@ -59,29 +50,12 @@ pub proof fn shrinking_stays_within_the_grays(
     darkest,
     lightest,
   )
-  prove darkest <= mask.average_at(extent, at) <= lightest by { unfold mask.average_at(extent, at) }
 }
 
 proof fn sums_are_not_negative(mask: Mask, extent: Extent, x: Int, y: Int) {
   claim weighed(mask.weighed_columns(y, extent.height), x, extent.width, mask.extent.width) >= 0
 
-  prove every at in 0..mask.extent.width { mask.weighed_columns(y, extent.height)[at] >= 0 } by {
-    weighed_is_not_negative(mask.column(at), y, extent.height, mask.extent.height)
-  }
-
-  weighed_is_not_negative(
-    mask.weighed_columns(y, extent.height),
-    x,
-    extent.width,
-    mask.extent.width,
-  )
-}
-
-proof fn weighed_is_not_negative(values: [Int], index: Int, count: Int, done: Int) {
-  require every value in values { value >= 0 }
-  claim weighed(values, index, count, done) >= 0
-
-  if done > 0 { weighed_is_not_negative(values, index, count, done - 1) }
+  prove every at in 0..mask.extent.width { mask.weighed_columns(y, extent.height)[at] >= 0 }
 }
 
 proof fn nearest_between(sum: Int, area: Int, low: Int, high: Int) {
@@ -98,7 +72,6 @@ proof fn weighed_between(values: [Int], index: Int, count: Int, low: Int, high: 
   claim low * values.size <= weighed(values, index, count, values.size) <= high * values.size
 
   partly_weighed_between(values, index, count, low, high, values.size)
-  prove filled(index, count, values.size, values.size) == values.size
 }
 
 // How many of a new pixel's units the first `done` old ones fill.
@@ -131,8 +104,6 @@ proof fn partly_weighed_between(
   if done > 0 {
     partly_weighed_between(values, index, count, low, high, done - 1)
     overlap_fills(index, count, done - 1, values.size)
-    spec part = overlap(index, count, done - 1, values.size)
-    prove low * part <= values[done - 1] * part <= high * part
   }
 }
 
@@ -161,9 +132,6 @@ proof fn averages_are_near(mask: Mask, shrunk: Mask) {
 
   rows_are_near(mask, shrunk, shrunk.extent.height)
   rows_share_the_levels(mask, shrunk.extent.height)
-  prove shrunk.levels()[..shrunk.extent.height * shrunk.extent.width].sum() == shrunk.levels().sum()
-  prove shrunk.extent.width * mask.weighed_rows(shrunk.extent.height, shrunk.extent.height)
-    == mask.levels().sum() * new_area
 }
 
 // The first `done` new pixels along a side, added up before they're rounded.
@@ -191,7 +159,6 @@ proof fn values_count_equally(values: [Int], count: Int, done: Int) {
   if done > 0 {
     values_count_equally(values, count, done - 1)
     one_more_value(values, count, count, done - 1)
-    prove filled(done - 1, values.size, count, count) == count
   }
 }
 
@@ -211,13 +178,6 @@ proof fn rows_share_the_levels(mask: Mask, height: Int) {
     values_count_equally(mask.column(x), height, mask.extent.height)
   }
 
-  prove every y in range_list(0, height) {
-    mask.weighed_columns(y, height).sum()
-      == xs.sum(x => weighed(mask.column(x), y, height, mask.extent.height))
-  } by {
-    unfold mask.weighed_columns(y, height)
-  }
-
   sum_by_rows_or_columns(
     range_list(0, height),
     xs,
@@ -225,7 +185,6 @@ proof fn rows_share_the_levels(mask: Mask, height: Int) {
     y => mask.weighed_columns(y, height).sum(),
     x => height * mask.column(x).sum(),
   )
-  sum_scaled(xs, height, x => mask.column(x).sum(), x => height * mask.column(x).sum())
   columns_add_up(mask)
 }
 
@@ -233,11 +192,6 @@ proof fn columns_add_up(mask: Mask) {
   claim range_list(0, mask.extent.width).sum(x => mask.column(x).sum()) == mask.levels().sum()
 
   rows_add_up(mask, mask.extent.height)
-  prove every x in range_list(0, mask.extent.width) {
-    mask.column(x).sum() == range_list(0, mask.extent.height).sum(y => mask.level_at(x, y))
-  } by {
-    unfold mask.column(x)
-  }
 
   sum_by_rows_or_columns(
     range_list(0, mask.extent.height),
@@ -303,9 +257,7 @@ proof fn row_is_near(mask: Mask, shrunk: Mask, y: Int, done: Int) {
     prove at / shrunk.extent.width == y
       and at % shrunk.extent.width == done - 1
       and at < shrunk.levels().size
-    prove shrunk.level_at(done - 1, y) == nearest(sum, mask.extent.area()) by {
-      unfold mask.average_at(shrunk.extent, at)
-    }
+    prove shrunk.level_at(done - 1, y) == nearest(sum, mask.extent.area())
 
     sums_are_not_negative(mask, shrunk.extent, done - 1, y)
     nearest_is_near(sum, mask.extent.area())
