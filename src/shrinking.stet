@@ -13,6 +13,9 @@ fn Mask.shrunk(self, extent: Extent) -> Mask {
   columns = List.filled_by(extent.width, x => Cover.at(x, extent.width, @extent.width))
   var grays = List.filled(extent.area(), u16(0))
   grays.parallel_chunks(extent.width, (start, edit row) => {
+    // The rows above are done. The prover finds this by itself, but only after a long search.
+    invariant every at in 0..min(start, grays.size) { grays[at] == @average_at(extent, at) }
+
     @shrink_row(extent, columns, start, edit row)
   })
 
