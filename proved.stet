@@ -2,9 +2,10 @@
 // from any state that a player can be in, and is proved to find that the rule held.
 
 import ./src/edge { Style }
+import ./src/history { Span }
 import ./src/mask { Mask }
 import ./src/picture { Picture }
-import ./src/player { Player, Span, only_frame }
+import ./src/player { Player, only_frame }
 import ./src/transition { Transition, each_moment_has_one_frame }
 
 // However the time is cut into ticks, the reader sees the transition from the very picture that was

@@ -3,6 +3,7 @@
 pub module
 
 import ./src/edge
+import ./src/history
 import ./src/mask
 import ./src/picture
 import ./src/player
@@ -25,4 +26,5 @@ pub type Tint = edge.Tint
 pub type Fraction = edge.Fraction
 
 pub type Player = player.Player
-pub type Span = player.Span
+pub type Limit = history.Limit
+pub type Span = history.Span

@@ -3,11 +3,10 @@
 part proofs/playing
 
 import ./edge { Fraction, Style }
+import ./history { History, Limit, Span, Step }
 import ./mask { Mask }
 import ./picture { Picture, Problem }
 import ./transition { Transition, ends_are_the_scenes }
-
-pub type Span = Duration where it >= 0s
 
 // The longest Duration, which outlasts any transition.
 const eternity = Duration.from_ms(Int.max_value())
@@ -16,6 +15,8 @@ const eternity = Duration.from_ms(Int.max_value())
 pub type Player {
   // The picture on screen.
   pub readonly frame: Picture,
+
+  history: History,
 
   // The latest change of scene. It's kept after it ends, so that the reader can still reverse it.
   trip: Trip? = none,
@@ -65,10 +66,11 @@ spec fn Trip.shows(self, frame: Picture) -> Bool {
   @leg().is_frame(@progress(), frame.rgba())
 }
 
-pub fn Player.new(take scene: Picture) -> Player {
+// Beyond `limit` transitions, the oldest is forgotten.
+pub fn Player.new(take scene: Picture, limit: Limit = 1) -> Player {
   claim result.frame == old scene and not result.is_playing()
 
-  Player { frame: scene }
+  Player { frame: scene, history: History(limit) }
 }
 
 pub fn Player.is_playing(self) -> Bool { @trip is some(trip) and trip.is_moving }
@@ -79,6 +81,13 @@ pub fn Player.scene(self) -> Picture {
 
   if @trip is some(trip) { trip.goal() } else { @frame }
 }
+
+// The number of that scene. The first is 0, and forgetting scenes renumbers nothing.
+pub fn Player.place(self) -> Int { @history.place }
+
+// How many scenes are remembered before the place, and after it.
+pub fn Player.steps_back(self) -> Size { @history.steps_back }
+pub fn Player.steps_forward(self) -> Size { @history.steps_forward() }
 
 // The scene that reversing would lead to.
 spec fn Player.other_scene(self) -> Picture {
@@ -107,7 +116,8 @@ spec fn Trip.micros_before_click(self) -> Int {
 }
 
 // Starts a transition from the picture on screen, even if that's in the middle of another one. With
-// a length of 0s, the next `advance` cuts straight to the scene.
+// a length of 0s, the next `advance` cuts straight to the scene. It forgets all scenes after the
+// place.
 pub fn Player.go_to(edit self, scene: Picture, mask: Mask, length: Span, style: Style = Style {})
     fails Problem {
   claim succeeds == (scene.extent == (old self).scene().extent and mask.extent == scene.extent)
@@ -130,6 +140,7 @@ pub fn Player.go_to(edit self, scene: Picture, mask: Mask, length: Span, style: 
   claim never panics
 
   whole = Transition(@scene(), scene, mask, style)
+  @history.add(Step { whole, length })
   @trip = Trip { whole, interrupted: if @is_playing() { @frame } else { none }, length }
   proof if @trip is some(trip) { ends_are_the_scenes(trip.leg(), @frame.rgba()) }
 }
@@ -194,8 +205,8 @@ pub fn Player.skip(edit self) {
   proof ends_are_the_scenes(trip.whole, @frame.rgba())
 }
 
-// Plays the latest transition the other way, from wherever it is, even if it has ended. It does
-// nothing before the first `go_to`.
+// Plays the latest transition the other way, from wherever it is, even if it has ended, and the
+// place follows. It does nothing before the first `go_to`.
 pub fn Player.reverse(edit self) {
   claim @frame == old @frame
   claim @scene() == (old self).other_scene() and @other_scene() == (old self).scene()
@@ -209,6 +220,7 @@ pub fn Player.reverse(edit self) {
   claim never panics
 
   edit trip = @trip else return
+  if @history.move(not trip.is_forward) is none { return }
   trip.is_moving = true
   trip.is_forward = not trip.is_forward
 }

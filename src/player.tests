@@ -205,3 +205,37 @@ test "after the first transition, playing to and fro needs no new picture" {
 
   expect allocated < extent.area() * 4
 }
+
+// The place, and the steps that are open back and forward.
+fn Player.position(self) -> (Int, Int, Int) { (@place(), @steps_back(), @steps_forward()) }
+
+test "every scene asked for has a place, even if it's clicked past or repeats the last" {
+  var player = Player(scene(0), 10)
+  expect player.position() == (0, 0, 0)
+  for _ in 0..3 { player.go_to(scene(1), speckles(1), 1s) }
+  expect player.position() == (3, 3, 0)
+}
+
+test "beyond the limit the oldest scene is forgotten, and nothing is renumbered" {
+  limit = each(1, 2, 7)
+  var player = Player(scene(0), limit)
+  for number in 1..=20 {
+    player.go_to(scene(number), speckles(1), 1s)
+    expect player.position() == (number, min(number, limit), 0)
+  }
+}
+
+test "the place follows a reversal, and a new scene forgets those after it" {
+  var player = halfway()
+  player.go_to(scene(3), speckles(1), 1s)
+  expect player.position() == (2, 1, 0)
+  player.reverse()
+  expect player.position() == (1, 0, 1)
+  player.reverse()
+  expect player.position() == (2, 1, 0)
+  player.reverse()
+  expect player.go_to(scene(4, Extent(2, 2)), speckles(1), 1s) fails :different_extents(_, _)
+  expect player.position() == (1, 0, 1)
+  player.go_to(scene(4), speckles(1), 1s)
+  expect player.position() == (2, 1, 0)
+}
