@@ -1,4 +1,4 @@
-// Plays transitions for a reader, who may click ahead, skip or turn back at any moment.
+// Plays transitions for a reader, who may click ahead, skip or roll back at any moment.
 
 part proofs/playing
 
@@ -35,14 +35,15 @@ pub type Player {
   // The screen never rests on a half-changed picture.
   claim if @trip is some(trip) and not trip.is_moving { @frame == trip.goal() }
 
-  // Only a click ahead changes the scenes, mask, style or length that a reversal would play.
-  claim every pub method except [go_to] {
+  // Only a click or a press changes the scenes, mask, style or length that a reversal would play.
+  claim every pub method except [go_to, back, forward] {
     if old @trip is some(before) { @remembers(before.whole, before.length) }
   }
 
 // A trip's time runs from 0, where the screen was when the reader clicked, to `length`, at the next
 // scene. If that click interrupted another trip, the screen wasn't showing the previous scene, so
-// time also runs back from 0 to `-length`, where it is.
+// time also runs back from 0 to `-length`, where it is. A press back that interrupts starts at 0
+// too, and heads that way.
 type Trip {
   // From the previous scene to the next.
   whole: Transition,
@@ -139,10 +140,34 @@ pub fn Player.go_to(edit self, scene: Picture, mask: Mask, length: Span, style: 
 
   claim never panics
 
-  whole = Transition(@scene(), scene, mask, style)
-  @history.add(Step { whole, length })
-  @trip = Trip { whole, interrupted: if @is_playing() { @frame } else { none }, length }
+  step = Step { whole: Transition(@scene(), scene, mask, style), length }
+  interrupted = @interrupted()
+  @history.add(step)
+  @trip = Trip(step, interrupted, is_forward: true)
   proof if @trip is some(trip) { ends_are_the_scenes(trip.leg(), @frame.rgba()) }
+}
+
+// Heads for the scene before the place, and returns false if there's none.
+pub fn Player.back(edit self) -> ignorable Bool { @press(is_forward: false) }
+
+// Heads for the scene after the place, and returns false if there's none.
+pub fn Player.forward(edit self) -> ignorable Bool { @press(is_forward: true) }
+
+fn Player.press(edit self, is_forward: Bool) -> Bool {
+  interrupted = @interrupted()
+  step = @history.move(is_forward) else return false
+  if edit @trip is some(trip) and trip.is_moving and trip.is_forward != is_forward {
+    trip.is_forward = is_forward
+  } else {
+    @trip = Trip(step, interrupted, is_forward)
+  }
+
+  true
+}
+
+// The picture that a new trip would start from, in place of the scene that it leaves.
+fn Player.interrupted(self) -> Picture? {
+  if @is_playing() { @frame } else { none }
 }
 
 // Lets time pass, and brings `frame` up to date.
@@ -223,6 +248,11 @@ pub fn Player.reverse(edit self) {
   if @history.move(not trip.is_forward) is none { return }
   trip.is_moving = true
   trip.is_forward = not trip.is_forward
+}
+
+fn Trip.new(step: Step, take interrupted: Picture?, is_forward: Bool) -> Trip {
+  time = if is_forward or interrupted is not none { 0s } else { step.length }
+  Trip { whole: step.whole, interrupted, length: step.length, time, is_forward }
 }
 
 fn Trip.goal(self) -> Picture {

@@ -239,3 +239,131 @@ test "the place follows a reversal, and a new scene forgets those after it" {
   player.go_to(scene(4), speckles(1), 1s)
   expect player.position() == (2, 1, 0)
 }
+
+// In the tests below, each scene is four pixels of one letter, and each edge is hard.
+const strip = Extent { width: 4, height: 1 }
+const hard = Style { softness: 0.0 }
+
+fn lettered(letter: u8) -> Picture {
+  Picture.filled(strip, Color { red: letter, green: 0, blue: 0 })
+}
+
+fn left_first() -> Mask { Mask.of_gray16(strip, [8192, 24_576, 40_960, 57_344]) }
+fn right_first() -> Mask { Mask.of_gray16(strip, [57_344, 40_960, 24_576, 8192]) }
+
+fn Player.letters(self) -> Text {
+  @frame.rgba().chunks(4).map(pixel => "{Char(pixel[0])}").join("")
+}
+
+// What's on screen after this much more time, and whether it's at rest.
+fn Player.after(edit self, elapsed: Span) -> Text {
+  @advance(elapsed)
+  if @is_playing() { @letters() } else { "rests on {@letters()}" }
+}
+
+// A, B, C and D, played to the end.
+fn story(take player: Player = Player(lettered('A'), 10)) -> Player {
+  player.go_to(lettered('B'), left_first(), 4s, hard)
+  player.advance(4s)
+  player.go_to(lettered('C'), right_first(), 8s, hard)
+  player.advance(8s)
+  player.go_to(lettered('D'), left_first(), 4s, hard)
+  player.advance(4s)
+  player
+}
+
+test "from rest, a press plays the transition that it crosses" {
+  var player = story()
+  expect player.position() == (3, 3, 0)
+  expect player.back()
+  expect player.position() == (2, 2, 1)
+  expect player.after(1s) == "DDDC"
+  expect player.after(3s) == "rests on CCCC"
+  expect player.back()
+  expect player.after(2s) == "BCCC"
+  expect player.after(6s) == "rests on BBBB"
+  expect player.back()
+  player.skip()
+  expect player.letters() == "AAAA" and player.position() == (0, 0, 3)
+  expect not player.back()
+  expect player.forward()
+  expect player.after(1s) == "BAAA"
+}
+
+test "a second press back goes on from the picture on screen" {
+  var player = story()
+  player.back()
+  expect player.after(2s) == "DDCC"
+  expect player.back()
+  expect player.letters() == "DDCC" and player.place() == 1
+  expect player.after(2s) == "BDCC"
+  expect player.after(4s) == "BBBC"
+  expect player.after(2s) == "rests on BBBB"
+}
+
+test "turning a second press around goes on to the scene that was pressed past" {
+  var player = story()
+  player.back()
+  player.advance(2s)
+  player.back()
+  expect player.after(2s) == "BDCC"
+  if each(false, true) { player.reverse() } else { expect player.forward() }
+  expect player.place() == 2
+  expect player.after(2s) == "DDCC"
+  expect player.after(6s) == "DCCC"
+  expect player.after(2s) == "rests on CCCC"
+}
+
+test "a new scene after going back takes the place of those ahead" {
+  var player = story()
+  player.back()
+  player.back()
+  player.skip()
+  expect player.letters() == "BBBB"
+  expect player.go_to(scene(1, Extent(5, 1)), right_first(), 4s) fails :different_extents(_, _)
+  expect player.steps_forward() == 2
+  player.go_to(lettered('E'), right_first(), 4s, hard)
+  expect player.position() == (2, 2, 0)
+  expect player.after(1s) == "BBBE"
+  expect player.back()
+  expect player.after(1s) == "rests on BBBB"
+  expect player.forward()
+  expect not player.forward()
+  player.skip()
+  expect player.letters() == "EEEE"
+}
+
+test "a press that would pass the limit leaves the transition playing" {
+  var player = story(Player(lettered('A'), 2))
+  expect player.position() == (3, 2, 0)
+  player.back()
+  player.back()
+  expect player.after(2s) == "BDDD"
+  expect not player.back()
+  expect player.after(6s) == "rests on BBBB"
+  expect player.position() == (1, 0, 2)
+}
+
+test "with no limit given, a reader can go back one scene" {
+  var player = story(Player(lettered('A')))
+  expect player.back()
+  player.skip()
+  expect player.letters() == "CCCC" and player.place() == 2
+  expect not player.back()
+}
+
+test "a press crosses a cut at the next tick, in both directions" {
+  var player = story()
+  player.go_to(lettered('E'), left_first(), 0s, hard)
+  player.advance(0s)
+  player.back()
+  expect player.letters() == "EEEE"
+  expect player.after(0s) == "rests on DDDD"
+  player.back()
+  player.skip()
+  player.forward()
+  expect player.after(1s) == "DCCC"
+  player.forward()
+  expect player.letters() == "DCCC"
+  expect player.after(0s) == "rests on EEEE"
+}
