@@ -48,9 +48,10 @@ pub fn plays_from_the_screen(
   player.is_playing() and player.frame == expected.frame(progress)
 }
 
-// Playing on, reversing and playing as long again comes back to the very same picture.
+// Playing on, reversing and playing as long again comes back to the very same picture, unless a
+// seal has ruled that reversal out.
 pub fn reversing_retraces(take player: Player, elapsed: Span) -> Bool {
-  claim result
+  claim if (old player).can_reverse() { result }
 
   spec before = player
   on_screen = player.frame

@@ -43,3 +43,9 @@ pub fn History.move(edit self, is_forward: Bool) -> Step? {
   @steps_back += change
   step
 }
+
+// Forgets every scene before the place.
+pub fn History.seal(edit self) {
+  for _ in 0..@steps_back { @steps.pop_front() }
+  @steps_back = 0
+}

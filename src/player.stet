@@ -18,7 +18,8 @@ pub type Player {
 
   history: History,
 
-  // The latest change of scene. It's kept after it ends, so that the reader can still reverse it.
+  // The latest change of scene. It's kept after it ends, so that the reader can still reverse it,
+  // unless the scene that it came from has been forgotten.
   trip: Trip? = none,
 
   // When a transition ends, `frame` shares its scene's pixels. This keeps the ones that it was
@@ -37,7 +38,9 @@ pub type Player {
 
   // Only a click or a press changes the scenes, mask, style or length that a reversal would play.
   claim every pub method except [go_to, back, forward] {
-    if old @trip is some(before) { @remembers(before.whole, before.length) }
+    if old @trip is some(before) and (@is_playing() or @can_reverse()) {
+      @remembers(before.whole, before.length)
+    }
   }
 
 // A trip's time runs from 0, where the screen was when the reader clicked, to `length`, at the next
@@ -90,9 +93,15 @@ pub fn Player.place(self) -> Int { @history.place }
 pub fn Player.steps_back(self) -> Size { @history.steps_back }
 pub fn Player.steps_forward(self) -> Size { @history.steps_forward() }
 
+// False before the first transition, and if the latest came from a scene that's been forgotten.
+pub spec fn Player.can_reverse(self) -> Bool {
+  @trip is some(trip) and (not trip.is_forward or @steps_back() > 0)
+}
+
 // The scene that reversing would lead to.
 spec fn Player.other_scene(self) -> Picture {
   trip = @trip else return @frame
+  if not @can_reverse() { return trip.goal() }
   if trip.is_forward { trip.whole.from } else { trip.whole.to }
 }
 
@@ -228,14 +237,20 @@ pub fn Player.skip(edit self) {
   trip.interrupted = none
   trip.time = if trip.is_forward { trip.length } else { 0s }
   proof ends_are_the_scenes(trip.whole, @frame.rgba())
+  if trip.is_spent(@history) { @trip = none }
 }
 
 // Plays the latest transition the other way, from wherever it is, even if it has ended, and the
-// place follows. It does nothing before the first `go_to`.
+// place follows. It does nothing before the first `go_to`, or if it would lead to a forgotten
+// scene.
 pub fn Player.reverse(edit self) {
   claim @frame == old @frame
   claim @scene() == (old self).other_scene() and @other_scene() == (old self).scene()
-  claim @micros_left() == (old self).micros_in_all() - (old self).micros_left()
+  claim if (old self).can_reverse() {
+    @micros_left() == (old self).micros_in_all() - (old self).micros_left()
+  } else {
+    identical(self, old self)
+  }
 
   // It keeps its place, and the picture that was on screen at the click.
   claim if old @trip is some(before) {
@@ -250,9 +265,21 @@ pub fn Player.reverse(edit self) {
   trip.is_forward = not trip.is_forward
 }
 
+// Forgets every scene before the place. A transition that's playing plays on.
+pub fn Player.seal(edit self) {
+  @history.seal()
+  if @trip is some(trip) and trip.is_spent(@history) { @trip = none }
+}
+
 fn Trip.new(step: Step, take interrupted: Picture?, is_forward: Bool) -> Trip {
   time = if is_forward or interrupted is not none { 0s } else { step.length }
   Trip { whole: step.whole, interrupted, length: step.length, time, is_forward }
+}
+
+// True if it has ended and can never be reversed, so that it would only keep a forgotten scene and
+// its mask in memory.
+fn Trip.is_spent(self, history: History) -> Bool {
+  not @is_moving and @is_forward and history.steps_back == 0
 }
 
 fn Trip.goal(self) -> Picture {

@@ -367,3 +367,80 @@ test "a press crosses a cut at the next tick, in both directions" {
   expect player.letters() == "DCCC"
   expect player.after(0s) == "rests on EEEE"
 }
+
+test "a seal lets the transition play on, but not turn back" {
+  var player = story()
+  player.go_to(lettered('E'), left_first(), 4s, hard)
+  expect player.after(1s) == "EDDD"
+  player.seal()
+  expect player.position() == (4, 0, 0)
+  expect not player.back()
+  player.reverse()
+  expect player.after(1s) == "EEDD"
+  expect player.after(2s) == "rests on EEEE"
+  player.reverse()
+  expect player.after(0s) == "rests on EEEE" and player.position() == (4, 0, 0)
+}
+
+test "a seal keeps the scenes after the place" {
+  var player = story()
+  player.back()
+  player.skip()
+  player.seal()
+  expect player.letters() == "CCCC" and player.position() == (2, 0, 1)
+  expect not player.back()
+  player.reverse()
+  expect player.place() == 3
+  expect player.after(1s) == "DCCC"
+  player.reverse()
+  expect player.after(1s) == "rests on CCCC"
+}
+
+test "a forgotten scene may pass by in the picture at a click, but nothing rests on it" {
+  var player = story()
+  player.go_to(lettered('E'), left_first(), 4s, hard)
+  player.go_to(lettered('F'), left_first(), 4s, hard)
+  expect player.after(1s) == "FDDD"
+  player.reverse()
+  player.seal()
+  expect player.after(1s) == "DDDD"
+  expect not player.back()
+  expect player.after(4s) == "rests on EEEE" and player.position() == (4, 0, 1)
+}
+
+// Painting a picture copies its pixels just if something else still shares them.
+fn is_held(edit picture: Picture) -> Bool {
+  sim.bytes_allocated(() => picture.paint((edit _) => {})) >= small.area() * 4
+}
+
+type Forgetting = never_forgotten | by_the_limit | by_a_new_scene | by_a_seal | by_a_seal_in_motion
+
+test "a player shares a scene until it's forgotten and off the screen" {
+  how = each(Forgetting.all)
+  var watched = scene(1), player = Player(scene(0), 3)
+  player.go_to(watched, speckles(1), 1s, inky)
+  player.skip()
+  player.go_to(scene(2), speckles(2), 1s, inky)
+  player.advance(500ms)
+  match how {
+    :never_forgotten => for number in 3..=4 { player.go_to(scene(number), speckles(1), 1s) }
+    :by_the_limit => for number in 3..=5 { player.go_to(scene(number), speckles(1), 1s) }
+    :by_a_new_scene => {
+      while player.back() {}
+      player.go_to(scene(3), speckles(3), 1s)
+    }
+    :by_a_seal => {
+      player.skip()
+      player.seal()
+    }
+    :by_a_seal_in_motion => {
+      player.seal()
+      player.advance(500ms)
+    }
+  }
+
+  expect is_held(edit watched) == (how == :never_forgotten)
+
+  // This keeps the player alive until here.
+  expect player.place() > 0
+}
