@@ -1,0 +1,38 @@
+// Fills a long history on a full screen, and rolls all the way back. If a press or a new scene cost
+// more as the history grew, this would run out of time.
+
+import transitions { Color, Extent, Mask, Picture, Player }
+
+const screen = Extent { width: 1920, height: 1080 }
+const limit = 100_000
+
+data Wrong { what: Text }
+
+fn check(holds: Bool, what: Str) {
+  if not holds { fail Wrong { what } }
+}
+
+fn main() {
+  scenes = List.filled_by(3, at => Picture.filled(screen, Color { red: u8(at), green: 0, blue: 0 }))
+  mask = Mask.sweep(screen)
+  start = Clock.monotonic()
+
+  var player = Player(scenes[0], limit)
+  for number in 1..=3 * limit { player.go_to(scenes[number % 3], mask, 1s) }
+  check(player.place() == 300_000 and player.steps_back() == limit, "the place at the end")
+
+  var presses = 0
+  while player.back() { presses += 1 }
+  player.skip()
+  check(presses == limit and player.place() == 200_000, "the place after rolling back")
+  check(player.frame == scenes[2] and not player.is_playing(), "the scene after rolling back")
+
+  // Each of these seals has the rest of the history ahead of it.
+  while player.forward() {
+    player.seal()
+    player.skip()
+  }
+
+  check(player.place() == 300_000 and player.frame == scenes[0], "the scene after rolling forward")
+  check(Clock.monotonic() - start < 5s, "the time that it took")
+}
