@@ -53,6 +53,30 @@ fn film_hasty_reader(extent: Extent) -> List<Picture> {
   frames
 }
 
+// This reader gets to the night, turns the wheel back two notches in a hurry, and then reads on.
+fn film_rolling_back(extent: Extent) -> List<Picture> {
+  var player = Player(scenery.paint(extent, :noon), limit: 50)
+  var frames: List<Picture> = [player.frame]
+  player.go_to(scenery.paint(extent, :dusk), Mask.sweep(extent, 20.0), 800ms)
+  watch(edit player, 1s, edit frames)
+  player.go_to(scenery.paint(extent, :night), Mask.circle(extent), 800ms)
+  watch(edit player, 1s, edit frames)
+
+  player.back()
+  watch(edit player, 400ms, edit frames)
+  player.back()
+  watch(edit player, 1s, edit frames)
+  while player.forward() { watch(edit player, 1s, edit frames) }
+  frames
+}
+
+fn watch(edit player: Player, time: Duration, edit frames: List<Picture>) {
+  for _ in 0..time / tick {
+    player.advance(tick)
+    frames.push(player.frame)
+  }
+}
+
 fn save(name: Str, frames: [Picture]) {
   io.save("transitions-demo/{name}.png", apng.encode(frames, tick))
   Console.print("transitions-demo/{name}.png")
@@ -67,4 +91,5 @@ fn main() {
   }
 
   save("hasty-reader", film_hasty_reader(screen))
+  save("rolling-back", film_rolling_back(screen))
 }

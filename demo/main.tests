@@ -14,6 +14,15 @@ test "the hasty reader ends up at dusk" {
   expect film_hasty_reader(thumbnail).last() == scenery.paint(thumbnail, :dusk)
 }
 
+test "the reader who rolls back passes over dusk, and then reads it again" {
+  var seen = film_rolling_back(thumbnail).filter_map(frame => {
+    scenery.Hour.all.first_where(hour => scenery.paint(thumbnail, hour) == frame)?.name
+  })
+
+  seen.dedup()
+  expect seen == ["noon", "dusk", "night", "noon", "dusk", "night"]
+}
+
 test "a saved film has its pixels, and ends as a PNG does" {
   dot = Picture.filled(Extent(1, 1), Color { red: 1, green: 2, blue: 3 })
   file = apng.encode([dot, dot], tick)
