@@ -79,9 +79,12 @@ pub fn reverses_after_the_end(
 
   expected = Transition(player.scene(), scene, mask, style)
   player.go_to(scene, mask, length, style)
+  prove player.remembers(expected, length)
   player.advance(played)
   if player.is_playing() { player.skip() }
+  prove player.remembers(expected, length) and player.can_reverse()
   player.reverse()
+  prove player.remembers(expected, length) and player.micros_left() == length.micros()
   player.advance(back)
   if back >= length {
     return not player.is_playing() and player.frame == expected.from

@@ -21,19 +21,42 @@ pub type History {
   steps: Deque<Step> = Deque(),
 }
   claim @steps_back <= @steps.size <= @limit and @steps_back <= @place
+  claim @place + @steps.size - @steps_back <= Int.max_value()
+
+  // Each step starts from the scene that the one before it led to.
+  claim every at in 1..@steps.size { @steps[at - 1].whole.to == @steps[at].whole.from }
 
 pub fn History.new(limit: Limit) -> History { History { limit } }
 
 pub fn History.steps_forward(self) -> Size { @steps.size - @steps_back }
 
+// The step from the scene of this number to the next, if it's remembered.
+pub spec fn History.step_from(self, number: Int) -> Step? {
+  at = number - (@place - @steps_back)
+  if 0 <= at < @steps.size { @steps[at] } else { none }
+}
+
 // Moves on by a new step, in place of all those ahead.
 pub fn History.add(edit self, take step: Step) {
-  @place += 1
+  proved require if @step_from(@place - 1) is some(last) { last.whole.to == step.whole.from }
+  claim @place == old @place + 1 and @limit == old @limit
+  claim @steps_back == min(old @steps_back + 1, @limit) and @steps_forward() == 0
+  claim identical(@step_from(@place - 1), some(old step))
+  claim every number in @place - @steps_back..@place - 1 {
+    identical(@step_from(number), (old self).step_from(number))
+  }
+
+  claim never panics except [out_of_numbers]
+
+  @place = @place.checked_add(1) else out_of_numbers()
   while @steps.size > @steps_back { @steps.pop_back() }
   if @steps.size == @limit { @steps.pop_front() }
   @steps.push_back(step)
   @steps_back = @steps.size
 }
+
+// At a scene every nanosecond, this takes 292 years.
+pub fn out_of_numbers() -> never { panic("an Int can't number any more scenes") }
 
 // Moves the place by one, and returns the step that it crossed, unless there's none that way.
 pub fn History.move(edit self, is_forward: Bool) -> Step? {
@@ -46,6 +69,14 @@ pub fn History.move(edit self, is_forward: Bool) -> Step? {
 
 // Forgets every scene before the place.
 pub fn History.seal(edit self) {
+  claim @place == old @place and @limit == old @limit
+  claim @steps_back == 0 and @steps_forward() == (old self).steps_forward()
+  claim every number in @place..@place + @steps_forward() {
+    identical(@step_from(number), (old self).step_from(number))
+  }
+
+  claim never panics
+
   for _ in 0..@steps_back { @steps.pop_front() }
   @steps_back = 0
 }

@@ -3,7 +3,7 @@
 part proofs/playing
 
 import ./edge { Fraction, Style }
-import ./history { History, Limit, Span, Step }
+import ./history { History, Limit, Span, Step, out_of_numbers }
 import ./mask { Mask }
 import ./picture { Picture, Problem }
 import ./transition { Transition, ends_are_the_scenes }
@@ -36,11 +36,26 @@ pub type Player {
   // The screen never rests on a half-changed picture.
   claim if @trip is some(trip) and not trip.is_moving { @frame == trip.goal() }
 
+  // The steps on either side of the place meet at the scene that the screen is heading for.
+  claim if @step_back() is some(step) { step.whole.to == @scene() }
+  claim if @step_forward() is some(step) { step.whole.from == @scene() }
+
+  // The trip is the step that the reader last crossed, so reversing it leads to a place.
+  claim if @trip is some(trip) and @can_reverse() {
+    (if trip.is_forward { @step_back() } else { @step_forward() }) is some(step)
+      and @remembers(step.whole, step.length)
+  }
+
   // Only a click or a press changes the scenes, mask, style or length that a reversal would play.
   claim every pub method except [go_to, back, forward] {
     if old @trip is some(before) and (@is_playing() or @can_reverse()) {
       @remembers(before.whole, before.length)
     }
+  }
+
+  // Time passing does nothing to the history.
+  claim every pub method except [go_to, back, forward, reverse, seal] {
+    identical(@history, old @history)
   }
 
 // A trip's time runs from 0, where the screen was when the reader clicked, to `length`, at the next
@@ -52,8 +67,8 @@ type Trip {
   whole: Transition,
   interrupted: Picture?,
   length: Span,
-  time: Duration = 0s,
-  is_forward: Bool = true,
+  time: Duration,
+  is_forward: Bool,
   is_moving: Bool = true,
 
   // Until it has, the frame shares its pixels with a scene or with `interrupted`.
@@ -92,6 +107,30 @@ pub fn Player.place(self) -> Int { @history.place }
 // How many scenes are remembered before the place, and after it.
 pub fn Player.steps_back(self) -> Size { @history.steps_back }
 pub fn Player.steps_forward(self) -> Size { @history.steps_forward() }
+
+// The steps that lead to the place, and on from it.
+spec fn Player.step_back(self) -> Step? { @history.step_from(@place() - 1) }
+spec fn Player.step_forward(self) -> Step? { @history.step_from(@place()) }
+
+// True if it's at the start of this step, in the place of whatever it was showing before.
+spec fn Player.has_started(self, step: Step, before: Player, is_forward: Bool) -> Bool {
+  @trip is some(trip)
+    and @remembers(step.whole, step.length)
+    and trip.is_moving
+    and trip.is_forward == is_forward
+    and if before.is_playing() {
+      identical(trip.interrupted, some(before.frame)) and trip.time == 0s
+    } else {
+      trip.interrupted is none and trip.time == if is_forward { 0s } else { step.length }
+    }
+}
+
+// True if it's playing the same trip as before, from the same time, but the other way.
+spec fn Player.has_turned(self, before: Player) -> Bool {
+  @trip is some(now)
+    and before.trip is some(trip)
+    and identical(now, Trip { ..trip, is_moving: true, is_forward: not trip.is_forward })
+}
 
 // False before the first transition, and if the latest came from a scene that's been forgotten.
 pub spec fn Player.can_reverse(self) -> Bool {
@@ -147,7 +186,17 @@ pub fn Player.go_to(edit self, scene: Picture, mask: Mask, length: Span, style: 
     @trip is some(trip) and trip.time == 0s and trip.leg().frame(0.0) == old @frame
   }
 
-  claim never panics
+  claim if succeeds {
+    @step_back() is some(step)
+      and step.whole.from == (old self).scene()
+      and step.whole.to == scene
+      and step.whole.mask == mask
+      and identical(step.whole.style, style)
+      and step.length == length
+      and @has_started(step, old self, is_forward: true)
+  }
+
+  claim never panics except [out_of_numbers]
 
   step = Step { whole: Transition(@scene(), scene, mask, style), length }
   interrupted = @interrupted()
@@ -182,6 +231,10 @@ fn Player.interrupted(self) -> Picture? {
 // Lets time pass, and brings `frame` up to date.
 pub fn Player.advance(edit self, elapsed: Span) {
   claim @scene() == (old self).scene() and @other_scene() == (old self).other_scene()
+  claim @can_reverse() == (old self).can_reverse()
+  claim if @trip is some(now) {
+    old @trip is some(before) and now.is_forward == before.is_forward
+  }
 
   // It finishes on time, neither sooner nor later.
   claim @is_playing() == (elapsed.micros() < (old self).micros_left() and elapsed < eternity)
@@ -217,7 +270,11 @@ pub fn Player.advance(edit self, elapsed: Span) {
 // Jumps to the end of the transition, in whichever direction it's going.
 pub fn Player.skip(edit self) {
   claim @frame == (old self).scene() and not @is_playing()
-  claim @other_scene() == (old self).other_scene()
+  claim @other_scene() == (old self).other_scene() and @can_reverse() == (old self).can_reverse()
+  claim if @trip is some(now) {
+    old @trip is some(before) and now.is_forward == before.is_forward
+  }
+
   claim never panics
 
   edit trip = @trip else return
@@ -248,11 +305,13 @@ pub fn Player.reverse(edit self) {
   claim @scene() == (old self).other_scene() and @other_scene() == (old self).scene()
   claim if (old self).can_reverse() {
     @micros_left() == (old self).micros_in_all() - (old self).micros_left()
+      and @has_turned(old self)
+      and @can_reverse()
   } else {
     identical(self, old self)
   }
 
-  // It keeps its place, and the picture that was on screen at the click.
+  // It keeps its time, and the picture that was on screen at the click.
   claim if old @trip is some(before) {
     @trip is some(now) and now.time == before.time and now.interrupted == before.interrupted
   }
@@ -272,6 +331,8 @@ pub fn Player.seal(edit self) {
 }
 
 fn Trip.new(step: Step, take interrupted: Picture?, is_forward: Bool) -> Trip {
+  proved require if interrupted is some(picture) { picture.extent == step.whole.from.extent }
+
   time = if is_forward or interrupted is not none { 0s } else { step.length }
   Trip { whole: step.whole, interrupted, length: step.length, time, is_forward }
 }
