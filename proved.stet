@@ -5,7 +5,7 @@ import ./src/edge { Style }
 import ./src/history { Span }
 import ./src/mask { Mask }
 import ./src/picture { Picture }
-import ./src/player { Player, only_frame }
+import ./src/player { Player, only_frame, shows_its_moment }
 import ./src/transition { Transition, each_moment_has_one_frame }
 
 // However the time is cut into ticks, the reader sees the transition from the very picture that was
@@ -91,6 +91,7 @@ pub fn reverses_after_the_end(
   }
 
   progress = F64((length - back).micros()) / F64(length.micros())
+  proof shows_its_moment(player, expected, length - back, length)
   proof each_moment_has_one_frame(
     expected,
     progress,
@@ -137,4 +138,103 @@ pub fn reverses_past_the_click(
     expected.frame(progress).rgba(),
   )
   player.is_playing() and player.frame == expected.frame(progress)
+}
+
+// A press that doesn't turn a transition around plays the one that it crosses, for its whole
+// length, with the picture on screen standing in for the scene that's being left.
+pub fn plays_what_it_crosses(
+  take player: Player,
+  is_forward: Bool,
+  whole: Transition,
+  length: Span,
+  elapsed: Span,
+) -> Bool {
+  proved require player.keeps(player.place() - if is_forward { 0 } else { 1 }, whole, length)
+  proved require not player.is_heading(not is_forward)
+  claim succeeds and result
+
+  expected = if is_forward {
+    Transition(player.frame, whole.to, whole.mask, whole.style)
+  } else {
+    Transition(whole.from, player.frame, whole.mask, whole.style)
+  }
+
+  has_moved = if is_forward { player.forward() } else { player.back() }
+  if not has_moved { return false }
+  prove player.micros_left() == length.micros()
+  player.advance(elapsed)
+  if elapsed >= length {
+    return not player.is_playing()
+      and player.frame == if is_forward { whole.to } else { whole.from }
+  }
+
+  time = if is_forward { elapsed } else { length - elapsed }
+  progress = F64(time.micros()) / F64(length.micros())
+  proof shows_its_moment(player, expected, time, length)
+  proof each_moment_has_one_frame(
+    expected,
+    progress,
+    player.frame.rgba(),
+    expected.frame(progress).rgba(),
+  )
+  player.is_playing() and player.frame == expected.frame(progress)
+}
+
+// However fast the reader presses, as many steps forward as they took back return them to the same
+// scene. They wait for one of these times after each press.
+pub fn rolling_back_retraces(
+  take player: Player,
+  waits_back: [Span],
+  waits_forward: [Span],
+) -> Bool {
+  require waits_forward.size == waits_back.size
+  claim result
+
+  spec before = player
+  scene = player.scene()
+  var steps = 0
+  for at, wait in waits_back {
+    invariant player.has_same_story(before) and player.place() == before.place() - steps
+    invariant 0 <= steps <= at
+
+    if player.back() { steps += 1 }
+    player.advance(wait)
+  }
+
+  for at, wait in waits_forward[..steps] {
+    invariant player.has_same_story(before) and player.place() == before.place() - steps + at
+
+    if not player.forward() { return false }
+    player.advance(wait)
+  }
+
+  player.skip()
+  player.frame == scene
+}
+
+pub type Move = back | forward | reverse | skip | seal | wait(Span)
+
+// After a seal, no moves bring the reader to a place before it. They come to rest on the scene that
+// has belonged to their place all along.
+pub fn stays_past_the_seal(take player: Player, moves: [Move]) -> (Int, Picture) {
+  claim result.0 >= (old player).place() and (old player).scene_at(result.0) == result.1
+
+  spec before = player
+  player.seal()
+  for move in moves {
+    invariant player.oldest() >= before.place() and player.newest() == before.newest()
+    invariant player.agrees(before, player.oldest(), player.newest())
+
+    match move {
+      :back => player.back()
+      :forward => player.forward()
+      :reverse => player.reverse()
+      :skip => player.skip()
+      :seal => player.seal()
+      :wait(elapsed) => player.advance(elapsed)
+    }
+  }
+
+  player.skip()
+  (player.place(), player.frame)
 }

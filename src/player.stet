@@ -53,6 +53,13 @@ pub type Player {
     }
   }
 
+  // Rolling back rewrites nothing, and brings nothing back. Only a new scene or a seal changes what
+  // belongs to a place, and each says how.
+  claim every pub method except [go_to, seal] { @has_same_story(old self) }
+  claim every pub method {
+    @oldest() >= (old self).oldest() and @limit() == (old self).limit()
+  }
+
   // Time passing does nothing to the history.
   claim every pub method except [go_to, back, forward, reverse, seal] {
     identical(@history, old @history)
@@ -88,6 +95,8 @@ spec fn Trip.shows(self, frame: Picture) -> Bool {
 // Beyond `limit` transitions, the oldest is forgotten.
 pub fn Player.new(take scene: Picture, limit: Limit = 1) -> Player {
   claim result.frame == old scene and not result.is_playing()
+  claim result.place() == 0 and result.steps_back() == 0 and result.steps_forward() == 0
+  claim result.limit() == limit
 
   Player { frame: scene, history: History(limit) }
 }
@@ -107,30 +116,6 @@ pub fn Player.place(self) -> Int { @history.place }
 // How many scenes are remembered before the place, and after it.
 pub fn Player.steps_back(self) -> Size { @history.steps_back }
 pub fn Player.steps_forward(self) -> Size { @history.steps_forward() }
-
-// The steps that lead to the place, and on from it.
-spec fn Player.step_back(self) -> Step? { @history.step_from(@place() - 1) }
-spec fn Player.step_forward(self) -> Step? { @history.step_from(@place()) }
-
-// True if it's at the start of this step, in the place of whatever it was showing before.
-spec fn Player.has_started(self, step: Step, before: Player, is_forward: Bool) -> Bool {
-  @trip is some(trip)
-    and @remembers(step.whole, step.length)
-    and trip.is_moving
-    and trip.is_forward == is_forward
-    and if before.is_playing() {
-      identical(trip.interrupted, some(before.frame)) and trip.time == 0s
-    } else {
-      trip.interrupted is none and trip.time == if is_forward { 0s } else { step.length }
-    }
-}
-
-// True if it's playing the same trip as before, from the same time, but the other way.
-spec fn Player.has_turned(self, before: Player) -> Bool {
-  @trip is some(now)
-    and before.trip is some(trip)
-    and identical(now, Trip { ..trip, is_moving: true, is_forward: not trip.is_forward })
-}
 
 // False before the first transition, and if the latest came from a scene that's been forgotten.
 pub spec fn Player.can_reverse(self) -> Bool {
@@ -186,6 +171,14 @@ pub fn Player.go_to(edit self, scene: Picture, mask: Mask, length: Span, style: 
     @trip is some(trip) and trip.time == 0s and trip.leg().frame(0.0) == old @frame
   }
 
+  // It's added after the place, and only the limit forgets anything up to there.
+  claim if succeeds {
+    @place() == (old self).place() + 1
+      and @steps_back() == min((old self).steps_back() + 1, @limit())
+      and @steps_forward() == 0
+      and @agrees(old self, @oldest(), @place() - 1)
+  }
+
   claim if succeeds {
     @step_back() is some(step)
       and step.whole.from == (old self).scene()
@@ -206,10 +199,22 @@ pub fn Player.go_to(edit self, scene: Picture, mask: Mask, length: Span, style: 
 }
 
 // Heads for the scene before the place, and returns false if there's none.
-pub fn Player.back(edit self) -> ignorable Bool { @press(is_forward: false) }
+pub fn Player.back(edit self) -> ignorable Bool {
+  claim result == ((old self).steps_back() > 0) and @frame == old @frame
+  claim if result { @has_moved(old self, is_forward: false) } else { identical(self, old self) }
+  claim never panics
+
+  @press(is_forward: false)
+}
 
 // Heads for the scene after the place, and returns false if there's none.
-pub fn Player.forward(edit self) -> ignorable Bool { @press(is_forward: true) }
+pub fn Player.forward(edit self) -> ignorable Bool {
+  claim result == ((old self).steps_forward() > 0) and @frame == old @frame
+  claim if result { @has_moved(old self, is_forward: true) } else { identical(self, old self) }
+  claim never panics
+
+  @press(is_forward: true)
+}
 
 fn Player.press(edit self, is_forward: Bool) -> Bool {
   interrupted = @interrupted()
@@ -307,6 +312,7 @@ pub fn Player.reverse(edit self) {
     @micros_left() == (old self).micros_in_all() - (old self).micros_left()
       and @has_turned(old self)
       and @can_reverse()
+      and @place() == (old self).place() + if @is_heading(is_forward: true) { 1 } else { -1 }
   } else {
     identical(self, old self)
   }
@@ -326,6 +332,15 @@ pub fn Player.reverse(edit self) {
 
 // Forgets every scene before the place. A transition that's playing plays on.
 pub fn Player.seal(edit self) {
+  claim @frame == old @frame and @is_playing() == (old self).is_playing()
+  claim if old @trip is some(before) and (before.is_moving or not before.is_forward) {
+    identical(@trip, old @trip)
+  }
+
+  claim @place() == (old self).place() and @oldest() == @place()
+  claim @newest() == (old self).newest() and @agrees(old self, @place(), @newest())
+  claim never panics
+
   @history.seal()
   if @trip is some(trip) and trip.is_spent(@history) { @trip = none }
 }
@@ -404,4 +419,75 @@ fn Trip.progress(self) -> Fraction {
 
   into_leg = if @is_before_click() { @time + @length } else { @time }
   F64(into_leg.micros()) / F64(@length.micros())
+}
+
+// The rest is what the claims about the history are written in.
+
+spec fn Player.limit(self) -> Int { @history.limit }
+
+// The numbers of the first and the last scenes that are remembered.
+pub spec fn Player.oldest(self) -> Int { @place() - @steps_back() }
+pub spec fn Player.newest(self) -> Int { @place() + @steps_forward() }
+
+// The scene that belongs to a place, unless it's forgotten or yet to come.
+pub spec fn Player.scene_at(self, place: Int) -> Picture? {
+  if place == @place() { return @scene() }
+  if place < @place() {
+    @history.step_from(place)?.whole.from
+  } else {
+    @history.step_from(place - 1)?.whole.to
+  }
+}
+
+// True if both have the same scenes at the same places, with the same transitions between them.
+pub spec fn Player.has_same_story(self, other: Player) -> Bool {
+  @oldest() == other.oldest()
+    and @newest() == other.newest()
+    and @agrees(other, @oldest(), @newest())
+}
+
+// The same, from one place to another.
+pub spec fn Player.agrees(self, other: Player, first: Int, last: Int) -> Bool {
+  (every place in first..=last { @scene_at(place) == other.scene_at(place) })
+    and every place in first..last {
+      identical(@history.step_from(place), other.history.step_from(place))
+    }
+}
+
+// The steps that lead to the place, and on from it.
+spec fn Player.step_back(self) -> Step? { @history.step_from(@place() - 1) }
+spec fn Player.step_forward(self) -> Step? { @history.step_from(@place()) }
+
+pub spec fn Player.is_heading(self, is_forward: Bool) -> Bool {
+  @trip is some(trip) and trip.is_moving and trip.is_forward == is_forward
+}
+
+// True if it's about to play this step, from the picture that was on screen before.
+spec fn Player.has_started(self, step: Step, before: Player, is_forward: Bool) -> Bool {
+  @trip is some(trip)
+    and @remembers(step.whole, step.length)
+    and @is_heading(is_forward)
+    and if before.is_playing() {
+      identical(trip.interrupted, some(before.frame)) and trip.time == 0s
+    } else {
+      trip.interrupted is none and trip.time == if is_forward { 0s } else { step.length }
+    }
+}
+
+// True if it's playing the same trip as before, from the same time, but the other way.
+spec fn Player.has_turned(self, before: Player) -> Bool {
+  @trip is some(now)
+    and before.trip is some(trip)
+    and identical(now, Trip { ..trip, is_moving: true, is_forward: not trip.is_forward })
+}
+
+// True if it has moved by one place, and is playing the step that it crossed.
+spec fn Player.has_moved(self, before: Player, is_forward: Bool) -> Bool {
+  step = (if is_forward { before.step_forward() } else { before.step_back() }) else return false
+  @place() == before.place() + (if is_forward { 1 } else { -1 })
+    and if before.is_heading(not is_forward) {
+      @has_turned(before)
+    } else {
+      @has_started(step, before, is_forward)
+    }
 }

@@ -21,6 +21,37 @@ pub spec fn Player.is_at(self, time: Duration, on_screen: Picture) -> Bool {
   @trip is some(trip) and trip.time == time and trip.interrupted == on_screen
 }
 
+// True if its history has this transition, from the scene at this place to the next.
+pub spec fn Player.keeps(self, place: Int, whole: Transition, length: Span) -> Bool {
+  @history.step_from(place) is some(step) and identical(step.whole, whole) and step.length == length
+}
+
+// True if it's this far from the start of the transition, whichever way it's playing. The picture
+// at a click is also the end of the transition that leads up to it.
+pub spec fn Player.is_into(self, transition: Transition, time: Span, length: Span) -> Bool {
+  trip = @trip else return false
+  if trip.length != length { return false }
+  if trip.time == 0s and time == length { return trip.interrupted == transition.to }
+  identical(trip.leg(), transition)
+    and time == if trip.is_before_click() { trip.time + length } else { trip.time }
+}
+
+pub proof fn shows_its_moment(player: Player, transition: Transition, time: Span, length: Span) {
+  require 0s < length, time <= length, player.is_into(transition, time, length)
+  claim transition.is_frame(F64(time.micros()) / F64(length.micros()), player.frame.rgba())
+
+  if player.trip is some(trip) {
+    if trip.time == 0s and time == length {
+      ends_are_the_scenes(trip.leg(), player.frame.rgba())
+      prove player.frame.rgba() == transition.to.rgba()
+      ends_are_the_scenes(transition, player.frame.rgba())
+      prove F64(time.micros()) / F64(length.micros()) == 1.0
+    } else {
+      prove identical(trip.progress(), F64(time.micros()) / F64(length.micros()))
+    }
+  }
+}
+
 // A player's frame is the only one for its time.
 pub proof fn only_frame(player: Player, frame: Picture) {
   claim if player.trip is some(trip) and trip.length > 0s and trip.shows(frame) {
