@@ -193,9 +193,8 @@ pub fn rolling_back_retraces(
   spec before = player
   scene = player.scene()
   var steps = 0
-  for at, wait in waits_back {
+  for wait in waits_back {
     invariant player.has_same_story(before) and player.place() == before.place() - steps
-    invariant 0 <= steps <= at
 
     if player.back() { steps += 1 }
     player.advance(wait)

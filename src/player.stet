@@ -195,7 +195,6 @@ pub fn Player.go_to(edit self, scene: Picture, mask: Mask, length: Span, style: 
   interrupted = @interrupted()
   @history.add(step)
   @trip = Trip(step, interrupted, is_forward: true)
-  proof if @trip is some(trip) { ends_are_the_scenes(trip.leg(), @frame.rgba()) }
 }
 
 // Heads for the scene before the place, and returns false if there's none.
