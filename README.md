@@ -1,6 +1,6 @@
 # transitions
 
-A Stet package that makes wipes, irises and ink-bleed dissolves between illustrated scenes from gray masks, with transitions that readers can skip or reverse. It takes pixels and returns pixels. Your program decodes the pictures, keeps the time and shows the frames.
+A Stet package that makes wipes, irises and ink-bleed dissolves between illustrated scenes from gray masks, with transitions that readers can skip, reverse or roll back through. It takes pixels and returns pixels. Your program decodes the pictures, keeps the time and shows the frames.
 
 Add it with `stet add PATH/TO/THIS/FOLDER story/transitions`.
 
@@ -51,15 +51,28 @@ A `Style` sets the edge's `softness`, from 0.0 to 1.0, and may have a `tint` tha
 | `go_to(scene, mask, length, style)` | Starts a transition from the picture on screen, even in the middle of another |
 | `advance(elapsed)` | Lets time pass, and updates `frame` |
 | `skip()` | Jumps to the end |
-| `reverse()` | Plays the latest transition the other way, even if it has ended |
+| `reverse()` | Plays the latest transition the other way, even if it has ended, unless that leads to a forgotten scene |
 | `frame`, `scene()`, `is_playing()` | The picture on screen, the scene that it's heading for, and whether it's still moving |
 
-To scrub, or to apply your own easing, use `Transition(from, to, mask, style)`. Its `frame(progress)` returns any moment from 0.0 to 1.0, and `draw(progress, edit rgba)` writes it into your own buffer. A progress outside that range, or a negative time, is the caller's bug, and panics.
+### Rolling back
+`Player(scene, limit: 100)` keeps the last 100 transitions, each with its mask, length and style. The default is one. A `go_to` after going back forgets all the scenes ahead.
+
+| A Player's | What it does |
+|-|-|
+| `back()`, `forward()` | Moves one scene that way, and returns whether there was one. It plays the transition between them, from the picture on screen. A press against a playing transition reverses it |
+| `seal()` | Forgets every scene before the place, as after a choice that can't be taken back. A playing transition plays on |
+| `place()` | The number of the scene that the reader is on or heading for, to keep your text in step. The first is 0, and forgetting renumbers nothing |
+| `steps_back()`, `steps_forward()` | How many presses are open each way, for your buttons |
+
+The history shares your scenes and masks, so they stay in memory until it forgets them. It adds about 150 bytes for each transition. A press takes the same time however long the history is, and so does a `go_to` on average.
+
+### Without a player
+To scrub, or to apply your own easing, use `Transition(from, to, mask, style)`. Its `frame(progress)` returns any moment from 0.0 to 1.0, and `draw(progress, edit rgba)` writes it into your own buffer. A progress outside that range, a negative time or a limit below one is the caller's bug, and panics.
 
 ## The demo
     stet build demo/main.stet -o tmp/demo && tmp/demo
 
-That saves seven animated PNGs in transitions-demo/, which a web browser plays. They're uncompressed, and take 110 MB. demo/main.stet has the recipe for each.
+That saves eight animated PNGs in transitions-demo/, which a web browser plays. They're uncompressed, and take 160 MB. demo/main.stet has the recipe for each.
 
 ## Speed
     stet build bench/main.stet -o tmp/bench && tmp/bench
@@ -77,7 +90,7 @@ That saves seven animated PNGs in transitions-demo/, which a web browser plays. 
 
 bench/novel.stet plays three chapters at 1920x1080, with 24 masks and 180 scene changes. That takes 0.55 s and 108 MB, or 0.7 s with only AVX2, or 1.5 s on one core.
 
-Players, `frame` and large masks use all idle cores, and `STET_CORES` limits how many. `draw` stays on the caller's thread. A player redraws only the pixels near the edge, in place, so a `frame` that you keep past the next `advance` or `skip` costs a copy. Besides its scenes, a player holds one picture, or two after a click ahead.
+Players, `frame` and large masks use all idle cores, and `STET_CORES` limits how many. `draw` stays on the caller's thread. A player redraws only the pixels near the edge, in place, so a `frame` that you keep past the next `advance` or `skip` costs a copy. Besides its scenes, a player holds one picture, or two after a click or a press that interrupts.
 
 ## What's proved, and what's tested
 The plain version (src/plain.stet) says what a frame looks like, one byte at a time. These are proved, for pictures of any size and for every style.
@@ -90,13 +103,19 @@ The plain version (src/plain.stet) says what a frame looks like, one byte at a t
 - `frame` and `draw` never panic, and `draw` never allocates. `draw` refuses just the buffers of the wrong length, and leaves them as they were.
 
 **Playing** (the rules about several calls are written out in proved.stet)
-- Clicking ahead or reversing leaves the picture on screen as it was.
-- After `go_to`, however the time is cut into ticks, the reader sees the frames of a transition from that very picture to the new scene. If the player is still playing after a tick, then reversing for as long comes back to the same picture.
+- Clicking ahead, reversing, pressing back or forward, or sealing leaves the picture on screen as it was.
+- After `go_to`, however the time is cut into ticks, the reader sees the frames of a transition from that very picture to the new scene. If the player is still playing after a tick, then reversing for as long comes back to the same picture, unless a seal rules that out.
 - Reversing a click ahead goes back to the very picture that was on screen at the click. From there it plays the new mask and style backward, to the scene that was clicked past.
 - Reversing a transition that has ended, or was skipped, plays its mask and style backward between the two whole scenes, for its whole length.
 - A player finishes on time in either direction, neither sooner nor later. The one exception is that an `advance` of the longest Duration ends any transition.
-- A player at rest shows exactly the scene that was last asked for, or after a reversal the one before it. Skipping brings it to rest.
-- `go_to` refuses just the scenes and masks of the wrong size, and then changes nothing. `go_to`, `advance`, `skip` and `reverse` never panic.
+- A player at rest shows exactly the scene that belongs to its place. Skipping brings it to rest.
+- `go_to` refuses just the scenes and masks of the wrong size, and then changes nothing. `advance`, `skip`, `reverse`, `back`, `forward` and `seal` never panic, and nor does `go_to` until the place would overflow an Int.
+
+**Rolling back**
+- `go_to` adds its scene, mask, length and style after the place, and forgets just the scenes ahead and any beyond the limit. A seal forgets just the scenes before the place, and leaves a playing transition as it was. Nothing else changes the history.
+- A press moves the place by one just when a step is open that way, and otherwise changes nothing. Against a playing transition, it turns that around. Otherwise the reader sees the transition that it crosses, for its whole length, with the picture on screen standing in for the scene that's being left.
+- However fast the reader presses, as many steps forward as they took back return them to the same scene.
+- The number of the oldest scene that's remembered never goes down, and the place is never before it. Reversing toward a forgotten scene does nothing.
 
 **Masks**
 - `of_gray8` and `of_gray16` keep the artist's grays. Every mask's outline, by which the kernel skips pixels that are clear of the edge, is true to its levels.
@@ -108,7 +127,7 @@ The plain version (src/plain.stet) says what a frame looks like, one byte at a t
 - They're about the source, and not the machine code. They assume the claims of Stet's library, that a parallel loop gives a plain loop's result, and that memory doesn't run out.
 - The claims about masks are for calls that return. It isn't proved that making a mask or a picture never panics, or that drawing a frame ends.
 - That `draw` never allocates is checked in this package's builds, and not again in yours.
-- Ranges are checked at run time, and one that's broken panics. That goes for a progress, a softness, a share, a time and the shapes' arguments.
+- Ranges are checked at run time, and one that's broken panics. That goes for a progress, a softness, a share, a time, a limit and the shapes' arguments.
 
 **Only tested**
 - The built vector code matches the plain version, on the processor that runs the tests. They try every edge width, every number of leftover pixels, generated styles and clicks, and a full screen. The scripts in test/ run twice, with and without AVX-512.
@@ -117,4 +136,6 @@ The plain version (src/plain.stet) says what a frame looks like, one byte at a t
 - The built-in masks, combining, and resizing when a side grows or the size stays the same. The shapes, paper, ink, mixing and resizing are compared level for level with plain versions (src/plain_masks.stet), at generated sizes and on a full screen.
 - When a side grows, a level stays within the grays that it's made from. If the other side shrinks, it's also within two of the exact answer.
 - A seed keeps its paper and its ink. The tests have the levels of small masks, and checksums for common screens.
+- A player lets go of the scenes that it has forgotten, and a history of 100,000 transitions stays fast.
+- Whole sessions of clicks, presses, reversals and seals are compared frame for frame with a slow model (src/history.tests).
 - Playing to and fro needs no new picture after the first transition.
