@@ -1,7 +1,7 @@
 // Rules about several calls on a player, in a caller's terms. Each function makes the real calls
 // from any state that a player can be in, and is proved to find that the rule held.
 
-import ./src/edge { Style }
+import ./src/edge { Fraction, Style }
 import ./src/history { Span }
 import ./src/mask { Mask }
 import ./src/picture { Picture }
@@ -90,7 +90,7 @@ pub fn reverses_after_the_end(
     return not player.is_playing() and player.frame == expected.from
   }
 
-  progress = F64((length - back).micros()) / F64(length.micros())
+  progress: Fraction = F64((length - back).micros()) / F64(length.micros())
   proof shows_its_moment(player, expected, length - back, length)
   proof each_moment_has_one_frame(
     expected,
@@ -131,6 +131,9 @@ pub fn reverses_past_the_click(
   player.advance(beyond)
   prove player.is_playing() and player.is_at(0s - beyond, expected.to)
   progress = F64((length - beyond).micros()) / F64(length.micros())
+
+  // Without this step, the next one takes a long search.
+  proof shows_its_moment(player, expected, length - beyond, length)
   proof each_moment_has_one_frame(
     expected,
     progress,
