@@ -1,11 +1,11 @@
 # Notes
 
 ## Open questions
-None.
+- What should a lower limit do when the reader has rolled back by more steps than it allows? The oldest transitions that don't fit then include some ahead of the reader. Forgetting those would take away the scene that they're on, and forgetting the newest instead would break rule 10. So for now every step ahead is kept, and the history stays over its limit, with those scenes in memory. The other choices are to give up rule 10 here, or to have each press forward forget a step behind.
 
 ## Rules that must always hold
 1. The first frame is exactly the old scene, and the last is exactly the new one.
-2. Clicking ahead, reversing, pressing back or forward, or sealing never makes the picture jump. What follows starts from the very picture on screen.
+2. Clicking ahead, reversing, pressing back or forward, sealing or setting the limit never makes the picture jump. What follows starts from the very picture on screen.
 3. SIMD frames match the plain version, byte for byte.
 4. Darker pixels change first, and no pixel turns back while a transition runs forward.
 5. A rebalanced mask spreads at an even pace, in the order that the artist drew.
@@ -14,17 +14,20 @@ None.
 8. When a mask shrinks and neither side grows, every pixel that the artist painted counts equally, so its average gray stays the same, to within half a level.
 9. A resized pixel is never darker or lighter than all of the pixels that it's made from, so the inside of a flat tone keeps exactly its gray.
 10. Rolling back retraces the reader's own path. However fast they press, as many steps forward as they took back return them to the same scene.
-11. A reader can never get back to a scene that has been forgotten.
+11. A reader can never get back to a scene that has been forgotten, even if the limit is raised.
 12. Neither a frame, a press nor a new scene gets slower as the history grows.
+13. Each new scene leaves the history no longer than the limit that was last set.
 
 ## Other rules
-- Each scene asked for is added to the history with its mask, length and style, even if it's clicked past or repeats the last one. That forgets all scenes after the place, and then the oldest transition if there are more than the limit, which is one by default. A refused request changes nothing.
+- Each scene asked for is added to the history with its mask, length and style, even if it's clicked past or repeats the last one. That forgets all scenes after the place, and then the oldest transitions while there are more than the limit, which is one by default. A refused request changes nothing.
 - The reader's place is the number of the scene that they're on or heading for. The first is 0, and forgetting renumbers nothing.
 - Back and forward move the place by one, at once. With no scene that way they change nothing, and any transition plays on.
 - From rest, a press plays the transition that it crosses between the two whole scenes, with its own mask, style and length. Against a playing transition, it reverses it. In the same direction it interrupts it, and the next one plays for its whole length, with the picture on screen standing in for the scene that's being left.
 - Reversing turns the latest transition around, whatever started it, and the place follows. So reversing twice heads for the same scene again. It does nothing when it would lead to a forgotten scene.
 - Reversing an interruption, in either direction, goes back to the picture at the click or press, and then on to the scene that was passed. That takes the time already played, and then the transition's whole length again. Once it has come to rest, it plays directly between the two scenes.
 - Sealing forgets every scene before the place, and keeps those after it. A playing transition plays on as it would have, so it may still show a forgotten scene, if that's the one it's leaving or is part of the picture at its click. It never comes to rest there.
+- The limit counts the transitions on both sides of the place, and can be set at any moment. Lowering it forgets the oldest that don't fit, at once, but none after the place. A playing transition plays on, as it does after a seal.
+- If the steps ahead leave the history over its limit, the reader can go to and fro through all of it, since presses forget nothing. The next new scene cuts it to the limit. Setting the same limit again, or a lower one, forgets what's then behind and doesn't fit. Raising the limit forgets nothing, even if the history is still over it.
 - The history shares the game's scenes and masks, and keeps no half-changed pictures. A player lets go of what it has forgotten at once, or when the transition that's playing from it ends.
 - All four channels are blended as they're stored, with no gamma conversion. Scenes with transparency should be premultiplied.
 - Scenes are whole pictures, so a tint is opaque even where both scenes are clear.
