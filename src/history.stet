@@ -11,6 +11,7 @@ pub type Limit = Int where it >= 1
 pub data Step { whole: Transition, length: Span }
 
 pub type History {
+  // There may be more steps than this, if it was lowered while more than that were ahead.
   pub readonly limit: Limit,
 
   // The number of the scene that the reader is on or heading for.
@@ -20,7 +21,7 @@ pub type History {
   pub readonly steps_back: Size = 0,
   steps: Deque<Step> = Deque(),
 }
-  claim @steps_back <= @steps.size <= @limit and @steps_back <= @place
+  claim @steps_back <= @steps.size and @steps_back <= @place
   claim @place + @steps.size - @steps_back <= Int.max_value()
 
   // Each step starts from the scene that the one before it led to.
@@ -50,7 +51,7 @@ pub fn History.add(edit self, take step: Step) {
 
   @place = @place.checked_add(1) else out_of_numbers()
   while @steps.size > @steps_back { @steps.pop_back() }
-  if @steps.size == @limit { @steps.pop_front() }
+  while @steps.size >= @limit { @steps.pop_front() }
   @steps.push_back(step)
   @steps_back = @steps.size
 }
@@ -68,15 +69,26 @@ pub fn History.move(edit self, is_forward: Bool) -> Step? {
 }
 
 // Forgets every scene before the place.
-pub fn History.seal(edit self) {
+pub fn History.seal(edit self) { @keep_back(0) }
+
+// Unless that raises the limit, it forgets the oldest steps that don't fit. Those ahead are all
+// kept, since they're the reader's way back to where they were.
+pub fn History.set_limit(edit self, limit: Limit) {
+  if limit <= @limit { @keep_back((limit - @steps_forward()).clamp(0, @steps_back)) }
+  @limit = limit
+}
+
+// Forgets the oldest steps, until there are this many before the place.
+fn History.keep_back(edit self, count: Size) {
+  proved require count <= @steps_back
   claim @place == old @place and @limit == old @limit
-  claim @steps_back == 0 and @steps_forward() == (old self).steps_forward()
-  claim every number in @place..@place + @steps_forward() {
+  claim @steps_back == count and @steps_forward() == (old self).steps_forward()
+  claim every number in @place - count..@place + @steps_forward() {
     identical(@step_from(number), (old self).step_from(number))
   }
 
   claim never panics
 
-  for _ in 0..@steps_back { @steps.pop_front() }
-  @steps_back = 0
+  for _ in count..@steps_back { @steps.pop_front() }
+  @steps_back = count
 }

@@ -53,15 +53,14 @@ pub type Player {
     }
   }
 
-  // Rolling back rewrites nothing, and brings nothing back. Only a new scene or a seal changes what
-  // belongs to a place, and each says how.
-  claim every pub method except [go_to, seal] { @has_same_story(old self) }
-  claim every pub method {
-    @oldest() >= (old self).oldest() and @limit() == (old self).limit()
-  }
+  // Rolling back rewrites nothing, and brings nothing back. Only a new scene, a seal or a new limit
+  // changes what belongs to a place, and each says how.
+  claim every pub method except [go_to, seal, set_limit] { @has_same_story(old self) }
+  claim every pub method { @oldest() >= (old self).oldest() }
+  claim every pub method except [set_limit] { @limit() == (old self).limit() }
 
   // Time passing does nothing to the history.
-  claim every pub method except [go_to, back, forward, reverse, seal] {
+  claim every pub method except [go_to, back, forward, reverse, seal, set_limit] {
     identical(@history, old @history)
   }
 
@@ -116,6 +115,9 @@ pub fn Player.place(self) -> Int { @history.place }
 // How many scenes are remembered before the place, and after it.
 pub fn Player.steps_back(self) -> Size { @history.steps_back }
 pub fn Player.steps_forward(self) -> Size { @history.steps_forward() }
+
+// How many transitions it keeps, counting both ways from the place.
+pub fn Player.limit(self) -> Limit { @history.limit }
 
 // False before the first transition, and if the latest came from a scene that's been forgotten.
 pub spec fn Player.can_reverse(self) -> Bool {
@@ -344,6 +346,14 @@ pub fn Player.seal(edit self) {
   if @trip is some(trip) and trip.is_spent(@history) { @trip = none }
 }
 
+// Sets how many transitions to keep. Raising the limit forgets nothing. Otherwise the oldest that
+// don't fit are forgotten at once, but none after the place, so the history may stay over the limit
+// until the next new scene. A transition that's playing plays on.
+pub fn Player.set_limit(edit self, limit: Limit) {
+  @history.set_limit(limit)
+  if @trip is some(trip) and trip.is_spent(@history) { @trip = none }
+}
+
 fn Trip.new(step: Step, take interrupted: Picture?, is_forward: Bool) -> Trip {
   proved require if interrupted is some(picture) { picture.extent == step.whole.from.extent }
 
@@ -421,8 +431,6 @@ fn Trip.progress(self) -> Fraction {
 }
 
 // The rest is what the claims about the history are written in.
-
-spec fn Player.limit(self) -> Int { @history.limit }
 
 // The numbers of the first and the last scenes that are remembered.
 pub spec fn Player.oldest(self) -> Int { @place() - @steps_back() }

@@ -408,12 +408,144 @@ test "a forgotten scene may pass by in the picture at a click, but nothing rests
   expect player.after(4s) == "rests on EEEE" and player.position() == (4, 0, 1)
 }
 
+test "lowering the limit forgets the oldest transitions at once" {
+  var player = story()
+  expect player.limit() == 10
+  player.set_limit(2)
+  expect player.limit() == 2
+  expect player.after(0s) == "rests on DDDD" and player.position() == (3, 2, 0)
+  expect player.back() and player.back()
+  player.skip()
+  expect player.letters() == "BBBB" and player.place() == 1
+  expect not player.back()
+}
+
+test "a limit that the history fits forgets nothing" {
+  var player = story()
+  for limit in [3, 100] {
+    player.set_limit(limit)
+    expect player.steps_back() == 3
+  }
+
+  for _ in 0..3 { expect player.back() }
+  player.skip()
+  expect player.letters() == "AAAA" and player.place() == 0
+}
+
+test "raising the limit brings nothing back, and makes room for new scenes" {
+  var player = story()
+  player.set_limit(1)
+  player.set_limit(10)
+  expect player.steps_back() == 1
+  player.go_to(lettered('E'), left_first(), 4s, hard)
+  player.go_to(lettered('A'), right_first(), 8s, hard)
+  player.skip()
+  expect player.position() == (5, 3, 0)
+  for _ in 0..3 { expect player.back() }
+  player.skip()
+  expect player.letters() == "CCCC" and player.place() == 2
+  expect not player.back()
+}
+
+test "new scenes go by the limit that was last set" {
+  var player = Player(lettered('A'))
+  expect player.limit() == 1
+  player.set_limit(2)
+  player = story(player)
+  expect player.steps_back() == 2
+  player.go_to(lettered('E'), left_first(), 4s, hard)
+  expect player.position() == (4, 2, 0)
+}
+
+test "a transition plays on under a lower limit, and can still be reversed" {
+  var player = story()
+  player.go_to(lettered('E'), left_first(), 4s, hard)
+  expect player.after(1s) == "EDDD"
+  player.set_limit(1)
+  expect player.letters() == "EDDD" and player.position() == (4, 1, 0)
+  expect player.after(1s) == "EEDD"
+  player.reverse()
+  expect player.after(2s) == "rests on DDDD" and player.position() == (3, 0, 1)
+}
+
+test "the steps ahead count toward a new limit" {
+  var player = story()
+  player.back()
+  player.skip()
+  expect player.letters() == "CCCC" and player.place() == 2
+  player.set_limit(2)
+  expect player.position() == (2, 1, 1)
+  expect player.forward()
+  expect player.after(1s) == "DCCC"
+}
+
+// The reader is two steps back from D, and is heading for B, when the limit drops to one.
+fn over_the_limit() -> Player {
+  var player = story()
+  player.back()
+  player.skip()
+  player.back()
+  player.set_limit(1)
+  player
+}
+
+test "a reader who has rolled back by more than the new limit can still return" {
+  var player = over_the_limit()
+  expect player.position() == (1, 0, 2)
+  expect player.after(2s) == "BCCC"
+  expect player.after(6s) == "rests on BBBB"
+  expect player.forward() and player.forward()
+  player.skip()
+  expect player.letters() == "DDDD" and player.position() == (3, 2, 0)
+}
+
+test "a new scene cuts a history that's over the limit down to it" {
+  var player = over_the_limit()
+  presses = each(0, 1, 2)
+  for _ in 0..presses { player.forward() }
+  player.go_to(lettered('E'), left_first(), 4s, hard)
+  expect player.position() == (2 + presses, 1, 0)
+}
+
+test "raising the limit forgets nothing even if the history is still over it" {
+  var player = story()
+  while player.back() {}
+  player.set_limit(1)
+  while player.forward() {}
+  player.set_limit(2)
+  expect player.position() == (3, 3, 0)
+
+  // Setting it again isn't raising it.
+  player.set_limit(2)
+  expect player.position() == (3, 2, 0)
+}
+
+test "a transition that a lower limit forgets plays on, but can't turn back" {
+  var player = story()
+  while player.back() {}
+  player.skip()
+  player.forward()
+  expect player.after(1s) == "BAAA"
+  player.set_limit(2)
+  expect player.position() == (1, 0, 2)
+  expect not player.back()
+  player.reverse()
+  expect player.after(1s) == "BBAA"
+  expect player.after(2s) == "rests on BBBB"
+}
+
 // Painting a picture copies its pixels just if something else still shares them.
 fn is_held(edit picture: Picture) -> Bool {
   sim.bytes_allocated(() => picture.paint((edit _) => {})) >= small.area() * 4
 }
 
-type Forgetting = never_forgotten | by_the_limit | by_a_new_scene | by_a_seal | by_a_seal_in_motion
+type Forgetting =
+  | never_forgotten
+  | by_the_limit
+  | by_a_new_scene
+  | by_a_seal
+  | by_a_seal_in_motion
+  | by_a_lower_limit
 
 test "a player shares a scene until it's forgotten and off the screen" {
   how = each(Forgetting.all)
@@ -437,10 +569,27 @@ test "a player shares a scene until it's forgotten and off the screen" {
       player.seal()
       player.advance(500ms)
     }
+    :by_a_lower_limit => {
+      player.go_to(scene(3), speckles(3), 1s)
+      player.set_limit(1)
+    }
   }
 
   expect is_held(edit watched) == (how == :never_forgotten)
 
   // This keeps the player alive until here.
   expect player.place() > 0
+}
+
+test "if a lower limit forgets the latest transition, its scene is let go once it has ended" {
+  var watched = scene(0), player = Player(watched, 3)
+  for number in 1..=2 { player.go_to(scene(number), speckles(number), 1s, inky) }
+  while player.back() {}
+  player.skip()
+  player.forward()
+  player.advance(each(0s, 500ms, 1s))
+  player.set_limit(1)
+  if player.is_playing() { player.advance(1s) }
+  expect not is_held(edit watched)
+  expect player.position() == (1, 0, 1)
 }
