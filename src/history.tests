@@ -102,6 +102,15 @@ fn Model.skip(edit self) {
   if @latest is some(latest) { @latest = @between_whole_scenes(latest.earlier) }
 }
 
+fn Model.set_limit(edit self, limit: Int) {
+  is_raised = limit > @limit
+  @limit = limit
+  if is_raised { return }
+  while @looks.size - @oldest > limit and @oldest < @place { @oldest += 1 }
+}
+
+type SmallLimit = Int where 1 <= it <= 6
+
 type Action =
   | ask(scene: u8, length: Seconds, style: Style)
   | ask_wrong_size
@@ -111,6 +120,7 @@ type Action =
   | reverse
   | skip
   | seal
+  | set_limit(SmallLimit)
 
 // Has a player and the model take the same actions, and compares all that a game can see.
 fn compare(limit: Limit, actions: [Action]) {
@@ -144,16 +154,19 @@ fn compare(limit: Limit, actions: [Action]) {
         player.seal()
         model.oldest = model.place
       }
+      :set_limit(new_limit) => {
+        player.set_limit(new_limit)
+        model.set_limit(new_limit)
+      }
     }
 
     expect player.frame == model.screen and player.is_playing() == model.is_playing
     expect player.place() == model.place and player.scene() == model.scenes[model.place]
     expect player.steps_back() == model.place - model.oldest
     expect player.steps_forward() == model.scenes.size - 1 - model.place
+    expect player.limit() == model.limit
   }
 }
-
-type SmallLimit = Int where 1 <= it <= 6
 
 test "a player agrees with the model" (limit: SmallLimit, actions: List<Action>) {
   compare(limit, actions)
@@ -162,23 +175,25 @@ test "a player agrees with the model" (limit: SmallLimit, actions: List<Action>)
 // Generated lists seldom build up a history before they seal it.
 test "a player agrees with the model on any four actions in the middle of a story" {
   soft = Style { softness: 0.4 }
-  choices: List<Action> = [:ask(5, 2, soft), :wait(1), :back, :forward, :reverse, :skip, :seal]
+  var choices: List<Action> = [:ask(5, 2, soft), :wait(1), :back, :forward, :reverse, :skip, :seal]
+  choices.extend([:set_limit(1), :set_limit(3)])
   var actions = List.filled_by(4, at => Action.ask(u8(at + 1), 2 + at % 2, soft))
   actions.extend([:back, :back, :skip])
-  for _ in 0..4 { actions.push(choices[each(0..7)]) }
+  for _ in 0..4 { actions.push(choices[each(0..9)]) }
   actions.extend([:wait(1), :reverse, :wait(2), :wait(1), :wait(5)])
   compare(10, actions)
 }
 
 test "a player agrees with the model through a long evening" (seed: Int) {
   var rng = random.new(seed)
-  actions = List.filled_by(200, _ => match rng.below(20) {
+  actions = List.filled_by(200, _ => match rng.below(21) {
     0..=3 => Action.ask(u8(rng.below(6)), rng.below(6), Style { softness: rng.float() })
     4..=8 => :wait(rng.below(3))
     9..=12 => :back
     13..=15 => :forward
     16 | 17 => :reverse
     18 => :skip
+    19 => :set_limit(1 + rng.below(6))
     else => if rng.below(3) == 0 { :seal } else { :ask_wrong_size }
   })
 
