@@ -593,3 +593,16 @@ test "if a lower limit forgets the latest transition, its scene is let go once i
   expect not is_held(edit watched)
   expect player.position() == (1, 0, 1)
 }
+
+test "of a hundred full screens, a limit of five leaves just the last six in memory" {
+  screen = Extent(1920, 1080)
+  mask = Mask.sweep(screen)
+  var scenes =
+    List.filled_by(101, at => Picture.filled(screen, Color { red: u8(at), green: 0, blue: 0 }))
+  var player = Player(scenes[0], 100)
+  for next in scenes[1..] { player.go_to(next, mask, 1s) }
+  player.skip()
+  player.set_limit(5)
+  for number in 0..=100 { expect is_held(edit scenes[number]) == (number >= 95) }
+  expect player.position() == (100, 5, 0)
+}

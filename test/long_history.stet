@@ -1,5 +1,5 @@
-// Fills a long history on a full screen, and rolls all the way back. If a press or a new scene cost
-// more as the history grew, this would run out of time.
+// Fills a long history on a full screen, and rolls all the way back. If a press, a new scene or a
+// new limit cost more as the history grew, this would run out of time.
 
 import transitions { Color, Extent, Mask, Picture, Player }
 
@@ -34,5 +34,22 @@ fn main() {
   }
 
   check(player.place() == 300_000 and player.frame == scenes[0], "the scene after rolling forward")
+
+  // Each of these limits forgets one transition.
+  for number in 1..=limit { player.go_to(scenes[number % 3], mask, 1s) }
+  for lower in reverse 1..limit {
+    player.set_limit(lower)
+    check(player.steps_back() == lower, "the steps under a lower limit")
+  }
+
+  // A reader who rolled back before the limit fell keeps every step, until one new scene.
+  player.set_limit(limit)
+  for number in 1..=limit { player.go_to(scenes[number % 3], mask, 1s) }
+  while player.back() {}
+  player.set_limit(5)
+  while player.forward() {}
+  check(player.place() == 500_000 and player.steps_back() == limit, "the place after returning")
+  player.go_to(scenes[0], mask, 1s)
+  check(player.steps_back() == 5, "the steps after a new scene")
   check(Clock.monotonic() - start < 5s, "the time that it took")
 }
