@@ -2,7 +2,7 @@
 // from any state that a player can be in, and is proved to find that the rule held.
 
 import ./src/edge { Fraction, Style }
-import ./src/history { Span }
+import ./src/history { Limit, Span }
 import ./src/mask { Mask }
 import ./src/picture { Picture }
 import ./src/player { Player, only_frame, shows_its_moment }
@@ -184,10 +184,12 @@ pub fn plays_what_it_crosses(
 }
 
 // However fast the reader presses, as many steps forward as they took back return them to the same
-// scene. They wait for one of these times after each press.
+// scene. They wait for one of these times after each press, and the game may set any limit before
+// they return.
 pub fn rolling_back_retraces(
   take player: Player,
   waits_back: [Span],
+  limit: Limit?,
   waits_forward: [Span],
 ) -> Bool {
   require waits_forward.size == waits_back.size
@@ -203,8 +205,10 @@ pub fn rolling_back_retraces(
     player.advance(wait)
   }
 
+  if limit is some(new_limit) { player.set_limit(new_limit) }
   for at, wait in waits_forward[..steps] {
-    invariant player.has_same_story(before) and player.place() == before.place() - steps + at
+    invariant player.place() == before.place() - steps + at and player.newest() == before.newest()
+    invariant player.agrees(before, player.oldest(), player.newest())
 
     if not player.forward() { return false }
     player.advance(wait)
@@ -214,7 +218,7 @@ pub fn rolling_back_retraces(
   player.frame == scene
 }
 
-pub type Move = back | forward | reverse | skip | seal | wait(Span)
+pub type Move = back | forward | reverse | skip | seal | set_limit(Limit) | wait(Span)
 
 // After a seal, no moves bring the reader to a place before it. They come to rest on the scene that
 // has belonged to their place all along.
@@ -233,6 +237,7 @@ pub fn stays_past_the_seal(take player: Player, moves: [Move]) -> (Int, Picture)
       :reverse => player.reverse()
       :skip => player.skip()
       :seal => player.seal()
+      :set_limit(limit) => player.set_limit(limit)
       :wait(elapsed) => player.advance(elapsed)
     }
   }

@@ -49,9 +49,9 @@ pub fn History.add(edit self, take step: Step) {
 
   claim never panics except [out_of_numbers]
 
+  @forget_ahead()
+  @keep_back(min(@steps_back, @limit - 1))
   @place = @place.checked_add(1) else out_of_numbers()
-  while @steps.size > @steps_back { @steps.pop_back() }
-  while @steps.size >= @limit { @steps.pop_front() }
   @steps.push_back(step)
   @steps_back = @steps.size
 }
@@ -91,4 +91,16 @@ fn History.keep_back(edit self, count: Size) {
 
   for _ in count..@steps_back { @steps.pop_front() }
   @steps_back = count
+}
+
+fn History.forget_ahead(edit self) {
+  claim @place == old @place and @limit == old @limit
+  claim @steps_back == old @steps_back and @steps_forward() == 0
+  claim every number in @place - @steps_back..@place {
+    identical(@step_from(number), (old self).step_from(number))
+  }
+
+  claim never panics
+
+  while @steps.size > @steps_back { @steps.pop_back() }
 }

@@ -181,6 +181,7 @@ pub fn Player.go_to(edit self, scene: Picture, mask: Mask, length: Span, style: 
       and @agrees(old self, @oldest(), @place() - 1)
   }
 
+  claim if succeeds { @newest() - @oldest() <= @limit() }
   claim if succeeds {
     @step_back() is some(step)
       and step.whole.from == (old self).scene()
@@ -350,6 +351,26 @@ pub fn Player.seal(edit self) {
 // don't fit are forgotten at once, but none after the place, so the history may stay over the limit
 // until the next new scene. A transition that's playing plays on.
 pub fn Player.set_limit(edit self, limit: Limit) {
+  claim @limit() == limit
+  claim @frame == old @frame and @is_playing() == (old self).is_playing()
+  claim if old @trip is some(before)
+      and (before.is_moving or not before.is_forward or @steps_back() > 0) {
+    identical(@trip, old @trip)
+  }
+
+  // It forgets just the oldest that don't fit, as far as the place.
+  claim @oldest()
+    == if limit > (old self).limit() {
+      (old self).oldest()
+    } else {
+      max((old self).oldest(), min(@newest() - limit, @place()))
+    }
+
+  // The reader keeps their place and their way forward, and what's remembered is as it was.
+  claim @place() == (old self).place() and @newest() == (old self).newest()
+  claim @agrees(old self, @oldest(), @newest())
+  claim never panics
+
   @history.set_limit(limit)
   if @trip is some(trip) and trip.is_spent(@history) { @trip = none }
 }
