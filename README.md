@@ -63,8 +63,18 @@ A `Style` sets the edge's `softness`, from 0.0 to 1.0, and may have a `tint` tha
 | `seal()` | Forgets every scene before the place, as after a choice that can't be taken back. A playing transition plays on |
 | `place()` | The number of the scene that the reader is on or heading for, to keep your text in step. The first is 0, and forgetting renumbers nothing |
 | `steps_back()`, `steps_forward()` | How many presses are open each way, for your buttons |
+| `limit()`, `set_limit(limit)` | Reads how many transitions it keeps, or sets that at any moment |
 
 The history shares your scenes and masks, so they stay in memory until it forgets them. It adds about 150 bytes for each transition. A press takes the same time however long the history is, and so does a `go_to` on average.
+
+### Changing the limit
+A hundred 1920x1080 scenes take about 830 MB. When memory is short, or the reader changes a setting, call `player.set_limit(5)`, and read `steps_back()` again for your button.
+
+- **Lowering it** forgets the oldest transitions that don't fit, and lets go of their scenes and masks at once. The place and the picture stay as they are. A playing transition plays on, and holds its own scenes until it ends.
+- **Raising it** forgets nothing, and brings nothing back. It makes room for new scenes.
+- **Steps ahead count toward the limit, but it never forgets them.** A reader who has rolled back 20 steps can still return under a limit of 5, so those scenes stay in memory. The next `go_to` cuts the history to the limit. To free them sooner, set the same limit again once the reader has come forward.
+
+Stet's runtime decides when freed memory goes back to the system. In our runs on Linux that took about a second in a program that sleeps between frames, and didn't happen in one that never waits.
 
 ### Without a player
 To scrub, or to apply your own easing, use `Transition(from, to, mask, style)`. Its `frame(progress)` returns any moment from 0.0 to 1.0, and `draw(progress, edit rgba)` writes it into your own buffer. A progress outside that range, a negative time or a limit below one is the caller's bug, and panics.
@@ -103,19 +113,21 @@ The plain version (src/plain.stet) says what a frame looks like, one byte at a t
 - `frame` and `draw` never panic, and `draw` never allocates. `draw` refuses just the buffers of the wrong length, and leaves them as they were.
 
 **Playing** (the rules about several calls are written out in proved.stet)
-- Clicking ahead, reversing, pressing back or forward, or sealing leaves the picture on screen as it was.
-- After `go_to`, however the time is cut into ticks, the reader sees the frames of a transition from that very picture to the new scene. If the player is still playing after a tick, then reversing for as long comes back to the same picture, unless a seal rules that out.
+- Clicking ahead, reversing, pressing back or forward, sealing or setting the limit leaves the picture on screen as it was.
+- After `go_to`, however the time is cut into ticks, the reader sees the frames of a transition from that very picture to the new scene. If the player is still playing after a tick, then reversing for as long comes back to the same picture, unless a seal or a new limit rules that out.
 - Reversing a click ahead goes back to the very picture that was on screen at the click. From there it plays the new mask and style backward, to the scene that was clicked past.
 - Reversing a transition that has ended, or was skipped, plays its mask and style backward between the two whole scenes, for its whole length.
 - A player finishes on time in either direction, neither sooner nor later. The one exception is that an `advance` of the longest Duration ends any transition.
 - A player at rest shows exactly the scene that belongs to its place. Skipping brings it to rest.
-- `go_to` refuses just the scenes and masks of the wrong size, and then changes nothing. `advance`, `skip`, `reverse`, `back`, `forward` and `seal` never panic, and nor does `go_to` until the place would overflow an Int.
+- `go_to` refuses just the scenes and masks of the wrong size, and then changes nothing. `advance`, `skip`, `reverse`, `back`, `forward`, `seal` and `set_limit` never panic, and nor does `go_to` until the place would overflow an Int.
 
 **Rolling back**
-- `go_to` adds its scene, mask, length and style after the place, and forgets just the scenes ahead and any beyond the limit. A seal forgets just the scenes before the place, and leaves a playing transition as it was. Nothing else changes the history.
+- `go_to` adds its scene, mask, length and style after the place, and forgets just the scenes ahead and any beyond the limit. A seal forgets just the scenes before the place, and leaves a playing transition as it was. Nothing but these and `set_limit` changes the history.
+- Each new scene leaves the history no longer than the limit that was last set.
+- Raising the limit forgets nothing. Any other `set_limit` forgets just the oldest transitions that don't fit, as far as the place. Either way it keeps the place and every step ahead, and leaves a playing transition as it was.
 - A press moves the place by one just when a step is open that way, and otherwise changes nothing. Against a playing transition, it turns that around. Otherwise the reader sees the transition that it crosses, for its whole length, with the picture on screen standing in for the scene that's being left.
-- However fast the reader presses, as many steps forward as they took back return them to the same scene.
-- The number of the oldest scene that's remembered never goes down, and the place is never before it. Reversing toward a forgotten scene does nothing.
+- However fast the reader presses, as many steps forward as they took back return them to the same scene, even if the limit is changed before they return.
+- The number of the oldest scene that's remembered never goes down, even if the limit is raised, and the place is never before it. Reversing toward a forgotten scene does nothing.
 
 **Masks**
 - `of_gray8` and `of_gray16` keep the artist's grays. Every mask's outline, by which the kernel skips pixels that are clear of the edge, is true to its levels.
@@ -137,5 +149,5 @@ The plain version (src/plain.stet) says what a frame looks like, one byte at a t
 - When a side grows, a level stays within the grays that it's made from. If the other side shrinks, it's also within two of the exact answer.
 - A seed keeps its paper and its ink. The tests have the levels of small masks, and checksums for common screens.
 - A player lets go of the scenes that it has forgotten, and a history of 100,000 transitions stays fast.
-- Whole sessions of clicks, presses, reversals and seals are compared frame for frame with a slow model (src/history.tests).
+- Whole sessions of clicks, presses, reversals, seals and new limits are compared frame for frame with a slow model (src/history.tests).
 - Playing to and fro needs no new picture after the first transition.

@@ -49,7 +49,7 @@ pub fn plays_from_the_screen(
 }
 
 // Playing on, reversing and playing as long again comes back to the very same picture, unless a
-// seal has ruled that reversal out.
+// seal or a new limit has ruled that reversal out.
 pub fn reversing_retraces(take player: Player, elapsed: Span) -> Bool {
   claim if (old player).can_reverse() { result }
 
