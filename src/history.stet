@@ -69,7 +69,17 @@ pub fn History.move(edit self, is_forward: Bool) -> Step? {
 }
 
 // Forgets every scene before the place.
-pub fn History.seal(edit self) { @keep_back(0) }
+pub fn History.seal(edit self) {
+  claim @place == old @place and @limit == old @limit
+  claim @steps_back == 0 and @steps_forward() == (old self).steps_forward()
+  claim every number in @place..@place + @steps_forward() {
+    identical(@step_from(number), (old self).step_from(number))
+  }
+
+  claim never panics
+
+  @keep_back(0)
+}
 
 // Unless that raises the limit, it forgets the oldest steps that don't fit. Those ahead are all
 // kept, since they're the reader's way back to where they were.
