@@ -108,15 +108,16 @@ The plain version (src/plain.stet) says what a frame looks like, one byte at a t
 **Frames**
 - Every frame is the plain version's, byte for byte. That covers `frame`, `draw` and a player's `frame`, on one core or all, and however little of it is redrawn.
 - `frame` and `draw` give exactly the old scene at 0.0, and exactly the new one at 1.0.
-- The edge's place, width and tint are the nearest that it can get to the progress and the style, and it never moves back as the progress grows.
-- A darker pixel never has less of the new scene than a lighter one, or more of the old, and no pixel turns back as the progress grows. No channel is brighter or darker than all of the two scenes and the tint, if there is one.
+- The edge is the band of grays that are changing. Its position follows the progress, and its width and tint follow the style, each rounded to the nearest step. It never moves back as the progress grows.
+- A darker pixel never has less of the new scene than a lighter one, or more of the old, and no pixel turns back as the progress grows. Each channel stays within the range of its values in the two scenes and the tint, if there is one.
 - `frame` and `draw` never panic, and `draw` never allocates. `draw` refuses just the buffers of the wrong length, and leaves them as they were.
 
 **Playing** (the rules about several calls are written out in proved.stet)
 - Clicking ahead, reversing, pressing back or forward, sealing or setting the limit leaves the picture on screen as it was.
-- After `go_to`, however the time is cut into ticks, the reader sees the frames of a transition from that very picture to the new scene. If the player is still playing after a tick, then reversing for as long comes back to the same picture, unless a seal or a new limit rules that out.
-- Reversing a click ahead goes back to the very picture that was on screen at the click. From there it plays the new mask and style backward, to the scene that was clicked past.
-- Reversing a transition that has ended, or was skipped, plays its mask and style backward between the two whole scenes, for its whole length.
+- After `go_to`, however the time is cut into ticks, the reader sees the frames of a transition from that very picture to the new scene. If the player is still playing after a tick, then reversing for as long comes back to the same picture.
+- Reversing a click ahead that's still playing goes back to the very picture that was on screen at the click. From there it plays the new mask and style backward, to the scene that was clicked past.
+- Reversing a transition that has ended, or was skipped, plays its mask and style the other way between the two whole scenes, for its whole length.
+- Those rules about reversing have one exception: if it would lead to a forgotten scene, it does nothing.
 - A player finishes on time in either direction, neither sooner nor later. The one exception is that an `advance` of the longest Duration ends any transition.
 - A player at rest shows exactly the scene that belongs to its place. Skipping brings it to rest.
 - `go_to` refuses just the scenes and masks of the wrong size, and then changes nothing. `advance`, `skip`, `reverse`, `back`, `forward`, `seal` and `set_limit` never panic, and nor does `go_to` until the place would overflow an Int.
@@ -124,14 +125,15 @@ The plain version (src/plain.stet) says what a frame looks like, one byte at a t
 **Rolling back**
 - `go_to` adds its scene, mask, length and style after the place, and forgets just the scenes ahead and any beyond the limit. A seal forgets just the scenes before the place, and leaves a playing transition as it was. Nothing but these and `set_limit` changes the history.
 - Each new scene leaves the history no longer than the limit that was last set.
-- Raising the limit forgets nothing. Any other `set_limit` forgets just the oldest transitions that don't fit, as far as the place. Either way it keeps the place and every step ahead, and leaves a playing transition as it was.
+- Raising the limit forgets nothing. Lowering it, or setting the same one again, forgets just the oldest steps back that don't fit.
+- `set_limit` keeps the place, a playing transition and every step ahead. So if the reader has rolled back, it can leave the history over its limit.
 - A press moves the place by one just when a step is open that way, and otherwise changes nothing. Against a playing transition, it turns that around. Otherwise the reader sees the transition that it crosses, for its whole length, with the picture on screen standing in for the scene that's being left.
 - However fast the reader presses, as many steps forward as they took back return them to the same scene, even if the limit is changed before they return.
-- The number of the oldest scene that's remembered never goes down, even if the limit is raised, and the place is never before it. Reversing toward a forgotten scene does nothing.
+- The reader's place never returns to a forgotten scene, even if the limit is raised. A playing transition can still show one, if that's the scene it's leaving or was in the picture at a click or a press.
 
 **Masks**
-- `of_gray8` and `of_gray16` keep the artist's grays. Every mask's outline, by which the kernel skips pixels that are clear of the edge, is true to its levels.
-- `rebalanced` and `rebalanced_by` give each pixel the level of its rank in the picture, and never put a lighter pixel before a darker one. `rebalanced_by` gives the same ranks whether it sorts or counts.
+- `of_gray8` and `of_gray16` keep the artist's grays.
+- `rebalanced` and `rebalanced_by` set each pixel's gray by its rank from dark to light, and never put a lighter pixel before a darker one. `rebalanced_by` ranks pixels of one gray by the second mask.
 - With a hard edge, a rebalanced mask is off an even pace by at most half of its largest area of one gray, once the progress is rounded to a level. After `rebalanced_by`, it's half of the largest area that's one gray in both masks.
 - When `resized` shrinks a mask and neither side grows, each level is the nearest to the exact average of what it covers, and a half rounds up. It's never darker or lighter than all of the pixels that it covers, and the mask's average gray stays the same, to within half a level.
 
@@ -146,7 +148,7 @@ The plain version (src/plain.stet) says what a frame looks like, one byte at a t
 - The plain version's soft edge and tint follow their curves in real numbers.
 - A tint is opaque, and its red, green and blue go to the right channels.
 - The built-in masks, combining, and resizing when a side grows or the size stays the same. The shapes, paper, ink, mixing and resizing are compared level for level with plain versions (src/plain_masks.stet), at generated sizes and on a full screen.
-- When a side grows, a level stays within the grays that it's made from. If the other side shrinks, it's also within two of the exact answer.
+- When `resized` grows a side, a level stays within the grays that it's made from. If the other side shrinks, it's also within two of the exact answer.
 - A seed keeps its paper and its ink. The tests have the levels of small masks, and checksums for common screens.
 - A player lets go of the scenes that it has forgotten, and a history of 100,000 transitions stays fast.
 - Whole sessions of clicks, presses, reversals, seals and new limits are compared frame for frame with a slow model (src/history.tests).
