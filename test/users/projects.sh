@@ -25,3 +25,8 @@ release_example() {
   out/main > "$work/printed"
   yes '3686400 bytes to show' | head -n 15 | diff - "$work/printed"
 }
+
+# Prints the game that makes every public call, as it's written outside the package.
+every_call() {
+  sed 's#^import transitions#import story/transitions#' "$package/test/users/every_call.stet"
+}
