@@ -86,6 +86,8 @@ type Trip {
   claim if @has_drawn { @is_moving and @length > 0s }
 
 spec fn Trip.shows(self, frame: Picture) -> Bool {
+  opaque
+
   require @length > 0s
 
   @leg().is_frame(@progress(), frame.rgba())
@@ -377,6 +379,13 @@ pub fn Player.set_limit(edit self, limit: Limit) {
 
 fn Trip.new(step: Step, take interrupted: Picture?, is_forward: Bool) -> Trip {
   proved require if interrupted is some(picture) { picture.extent == step.whole.from.extent }
+
+  // It starts on the picture that's on screen. Without this claim, a game's release searches
+  // through every byte of the frame for each caller, and may reach its limit.
+  spec on_screen = old interrupted else if is_forward { step.whole.from } else { step.whole.to }
+  claim if step.length > 0s { result.shows(on_screen) } by {
+    ends_are_the_scenes(result.leg(), on_screen.rgba())
+  }
 
   time = if is_forward or interrupted is not none { 0s } else { step.length }
   Trip { whole: step.whole, interrupted, length: step.length, time, is_forward }
