@@ -28,5 +28,5 @@ release_example() {
 
 # Prints the game that makes every public call, as it's written outside the package.
 every_call() {
-  sed 's#^import transitions#import story/transitions#' "$package/test/users/every_call.stet"
+  sed 's#^import transitions#import story/transitions#' "$package/test/every_call.stet"
 }
