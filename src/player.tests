@@ -606,3 +606,95 @@ test "of a hundred full screens, a limit of five leaves just the last six in mem
   for number in 0..=100 { expect is_held(edit scenes[number]) == (number >= 95) }
   expect player.position() == (100, 5, 0)
 }
+
+// The reader asked for 25 scenes and pressed back 20 times, and then the limit fell from 100 to 5.
+fn rolled_far_back(scenes: [Picture]) -> Player {
+  var player = Player(scenes[0], 100)
+  for next in scenes[1..] { player.go_to(next, speckles(1), 4s, hard) }
+  player.skip()
+  for _ in 0..20 { player.back() }
+  player.set_limit(5)
+  player
+}
+
+test "a lower limit is kept as the reader comes forward, and the oldest scenes are let go" {
+  var scenes = List.filled_by(26, number => scene(number))
+  var player = rolled_far_back(scenes)
+  expect player.position() == (5, 0, 20)
+  for _ in 0..3 { expect player.forward() }
+  expect player.position() == (8, 3, 17)
+  for _ in 0..17 { expect player.forward() }
+  player.skip()
+  expect player.frame == scene(25) and player.position() == (25, 5, 0)
+  for number in 0..=25 { expect is_held(edit scenes[number]) == (number >= 20) }
+  for _ in 0..2 {
+    player.set_limit(6)
+    expect player.position() == (25, 5, 0)
+  }
+}
+
+test "setting the same limit again forgets nothing, even if the history is over it" {
+  var player = rolled_far_back(List.filled_by(26, number => scene(number)))
+  for _ in 0..10 { expect player.forward() }
+  expect player.position() == (15, 5, 10)
+  for limit in [5, 6, 6] {
+    player.set_limit(limit)
+    expect player.position() == (15, 5, 10)
+  }
+
+  for _ in 0..5 { expect player.back() }
+  expect not player.back()
+  expect player.place() == 10
+  for _ in 0..15 { expect player.forward() }
+  expect player.position() == (25, 6, 0)
+}
+
+// The reader is at rest on A, three steps back from D, when the limit drops to one.
+fn back_at_the_start() -> Player {
+  var player = Player(lettered('A'), 10)
+  for letter in "BCD".bytes { player.go_to(lettered(letter), left_first(), 4s, hard) }
+  player.skip()
+  for _ in 0..3 { player.back() }
+  player.skip()
+  player.set_limit(1)
+  player
+}
+
+test "a press forward that forgets a scene can be reversed, but that scene stays forgotten" {
+  var player = back_at_the_start()
+  player.forward()
+  player.skip()
+  expect player.letters() == "BBBB" and player.position() == (1, 1, 2)
+  player.forward()
+  expect player.after(1s) == "CBBB" and player.position() == (2, 1, 1)
+  player.reverse()
+  expect player.after(1s) == "rests on BBBB" and player.position() == (1, 0, 2)
+  expect not player.back()
+}
+
+test "quick presses forward may forget the scene that's still on screen" {
+  var player = back_at_the_start()
+  for _ in 0..3 { expect player.forward() }
+  expect player.letters() == "AAAA" and player.position() == (3, 1, 0)
+  player.skip()
+  expect player.letters() == "DDDD"
+  expect player.back()
+  player.skip()
+  expect player.letters() == "CCCC" and player.place() == 2
+  expect not player.back()
+}
+
+test "a scene that a press forgets is let go at once, unless it's still on screen" {
+  var watched = scene(0), player = Player(watched, 3)
+  for number in 1..=3 { player.go_to(scene(number), speckles(number), 1s, inky) }
+  while player.back() {}
+  player.skip()
+  player.set_limit(1)
+  player.forward()
+  has_left_the_screen = each(false, true)
+  if has_left_the_screen { player.advance(each(500ms, 1s)) }
+  player.forward()
+  if not has_left_the_screen { player.advance(1s) }
+  expect not is_held(edit watched)
+  expect player.position() == (2, 1, 1)
+}
