@@ -24,6 +24,9 @@ pub type History {
   claim @steps_back <= @steps.size and @steps_back <= @place
   claim @place + @steps.size - @steps_back <= Int.max_value()
 
+  // The reader never has more steps back than the limit.
+  claim @steps_back <= @limit
+
   // Each step starts from the scene that the one before it led to.
   claim every at in 1..@steps.size { @steps[at - 1].whole.to == @steps[at].whole.from }
 

@@ -70,6 +70,7 @@ fn Model.press(edit self, change: Int) -> Bool {
   goal = @place + change
   if goal < @oldest or goal >= @scenes.size { return false }
   if @is_playing and @origin() == goal { @reverse() } else { @start(goal) }
+  if change == 1 and @place - @oldest > @limit { @oldest += 1 }
   true
 }
 
@@ -103,9 +104,9 @@ fn Model.skip(edit self) {
 }
 
 fn Model.set_limit(edit self, limit: Int) {
-  is_raised = limit > @limit
+  is_lowered = limit < @limit
   @limit = limit
-  if is_raised { return }
+  if not is_lowered { return }
   while @looks.size - @oldest > limit and @oldest < @place { @oldest += 1 }
 }
 
@@ -164,7 +165,7 @@ fn compare(limit: Limit, actions: [Action]) {
     expect player.place() == model.place and player.scene() == model.scenes[model.place]
     expect player.steps_back() == model.place - model.oldest
     expect player.steps_forward() == model.scenes.size - 1 - model.place
-    expect player.limit() == model.limit
+    expect player.limit() == model.limit and player.steps_back() <= player.limit()
   }
 }
 
@@ -179,6 +180,18 @@ test "a player agrees with the model on any four actions in the middle of a stor
   choices.extend([:set_limit(1), :set_limit(3)])
   var actions = List.filled_by(4, at => Action.ask(u8(at + 1), 2 + at % 2, soft))
   actions.extend([:back, :back, :skip])
+  for _ in 0..4 { actions.push(choices[each(0..9)]) }
+  actions.extend([:wait(1), :reverse, :wait(2), :wait(1), :wait(5)])
+  compare(10, actions)
+}
+
+// They seldom roll back past a lower limit either.
+test "a player agrees with the model on any four actions while the history is over its limit" {
+  soft = Style { softness: 0.4 }
+  var choices: List<Action> = [:ask(7, 2, soft), :wait(1), :back, :forward, :reverse, :skip]
+  choices.extend([:set_limit(1), :set_limit(2), :set_limit(3)])
+  var actions = List.filled_by(6, at => Action.ask(u8(at + 1), 2 + at % 2, soft))
+  actions.extend([:back, :back, :back, :back, :back, :set_limit(2), :forward, :forward])
   for _ in 0..4 { actions.push(choices[each(0..9)]) }
   actions.extend([:wait(1), :reverse, :wait(2), :wait(1), :wait(5)])
   compare(10, actions)

@@ -354,6 +354,7 @@ pub fn Player.seal(edit self) {
 // until the next new scene. A transition that's playing plays on.
 pub fn Player.set_limit(edit self, limit: Limit) {
   claim @limit() == limit
+  claim if limit == (old self).limit() { identical(self, old self) }
   claim @frame == old @frame and @is_playing() == (old self).is_playing()
   claim if old @trip is some(before)
       and (before.is_moving or not before.is_forward or @steps_back() > 0) {
