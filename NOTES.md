@@ -1,7 +1,7 @@
 # Notes
 
 ## Open questions
-- What should a lower limit do when the reader has rolled back by more steps than it allows? The oldest transitions that don't fit then include some ahead of the reader. Forgetting those would take away the scene that they're on, and forgetting the newest instead would break rule 10. So for now every step ahead is kept, and the history stays over its limit, with those scenes in memory. The other choices are to give up rule 10 here, or to have each press forward forget a step behind.
+None.
 
 ## Rules that must always hold
 1. The first frame is exactly the old scene, and the last is exactly the new one.
@@ -17,6 +17,9 @@
 11. A reader can never get back to a scene that has been forgotten, even if the limit is raised.
 12. Neither a frame, a press nor a new scene gets slower as the history grows.
 13. Each new scene leaves the history no longer than the limit that was last set.
+14. The reader never has more steps back than the limit.
+15. Setting the same limit twice is the same as setting it once.
+16. A game in a project of its own can be released, whichever of the package's public calls it makes.
 
 ## Other rules
 - Each scene asked for is added to the history with its mask, length and style, even if it's clicked past or repeats the last one. That forgets all scenes after the place, and then the oldest transitions while there are more than the limit, which is one by default. A refused request changes nothing.
@@ -27,7 +30,8 @@
 - Reversing an interruption, in either direction, goes back to the picture at the click or press, and then on to the scene that was passed. That takes the time already played, and then the transition's whole length again. Once it has come to rest, it plays directly between the two scenes.
 - Sealing forgets every scene before the place, and keeps those after it. A playing transition plays on as it would have, so it may still show a forgotten scene, if that's the one it's leaving or is part of the picture at its click. It never comes to rest there.
 - The limit counts the transitions on both sides of the place, and can be set at any moment. Lowering it forgets the oldest that don't fit, at once, but none after the place. A playing transition plays on, as it does after a seal.
-- If the steps ahead leave the history over its limit, the reader can go to and fro through all of it, since presses forget nothing. The next new scene cuts it to the limit. Setting the same limit again, or a lower one, forgets what's then behind and doesn't fit. Raising the limit forgets nothing, even if the history is still over it.
+- If the steps ahead leave the history over its limit, a press forward that would leave more steps back than the limit forgets the oldest scene, at once. No other press forgets anything, and nor does reversing. So the history fits by the time the reader is at the newest scene, or a new one is asked for.
+- Setting the limit that's already set changes nothing, and raising it forgets nothing, even if the history is still over it.
 - The history shares the game's scenes and masks, and keeps no half-changed pictures. A player lets go of what it has forgotten at once, or when the transition that's playing from it ends.
 - All four channels are blended as they're stored, with no gamma conversion. Scenes with transparency should be premultiplied.
 - Scenes are whole pictures, so a tint is opaque even where both scenes are clear.

@@ -72,7 +72,8 @@ A hundred 1920x1080 scenes take about 830 MB. When memory is short, or the reade
 
 - **Lowering it** forgets the oldest transitions that don't fit, and lets go of their scenes and masks at once. The place and the picture stay as they are. A playing transition plays on, and holds its own scenes until it ends.
 - **Raising it** forgets nothing, and brings nothing back. It makes room for new scenes.
-- **Steps ahead count toward the limit, but it never forgets them.** A reader who has rolled back 20 steps can still return under a limit of 5, so those scenes stay in memory. The next `go_to` cuts the history to the limit. To free them sooner, set the same limit again once the reader has come forward.
+- **Setting the limit that's already set** changes nothing.
+- **Steps ahead count toward the limit, but it never forgets them.** A reader who has rolled back 20 steps can still return under a limit of 5, so those scenes stay in memory. They never have more steps back than the limit, though: a press forward that would pass it forgets the oldest scene, as a seal does. So the history fits by the time they're at the newest scene, or at the next `go_to`.
 
 Stet's runtime decides when freed memory goes back to the system. In our runs on Linux that took about a second in a program that sleeps between frames, and didn't happen in one that never waits.
 
@@ -123,9 +124,9 @@ The plain version (src/plain.stet) says what a frame looks like, one byte at a t
 - `go_to` refuses just the scenes and masks of the wrong size, and then changes nothing. `advance`, `skip`, `reverse`, `back`, `forward`, `seal` and `set_limit` never panic, and nor does `go_to` until the place would overflow an Int.
 
 **Rolling back**
-- `go_to` adds its scene, mask, length and style after the place, and forgets just the scenes ahead and any beyond the limit. A seal forgets just the scenes before the place, and leaves a playing transition as it was. Nothing but these and `set_limit` changes the history.
-- Each new scene leaves the history no longer than the limit that was last set.
-- Raising the limit forgets nothing. Lowering it, or setting the same one again, forgets just the oldest steps back that don't fit.
+- `go_to` adds its scene, mask, length and style after the place, and forgets just the scenes ahead and any beyond the limit. A seal forgets just the scenes before the place, and leaves a playing transition as it was. A press forward forgets the oldest scene just when it would leave more steps back than the limit. Nothing but these and `set_limit` changes the history.
+- The reader never has more steps back than the limit, and each new scene leaves the history no longer than the limit that was last set.
+- Raising the limit forgets nothing. Lowering it forgets just the oldest steps back that don't fit. Setting the one that's already set changes nothing.
 - `set_limit` keeps the place, a playing transition and every step ahead. So if the reader has rolled back, it can leave the history over its limit.
 - A press moves the place by one just when a step is open that way, and otherwise changes nothing. Against a playing transition, it turns that around. Otherwise the reader sees the transition that it crosses, for its whole length, with the picture on screen standing in for the scene that's being left.
 - However fast the reader presses, as many steps forward as they took back return them to the same scene, even if the limit is changed before they return.

@@ -62,9 +62,11 @@ pub fn History.add(edit self, take step: Step) {
 // At a scene every nanosecond, this takes 292 years.
 pub fn out_of_numbers() -> never { panic("an Int can't number any more scenes") }
 
-// Moves the place by one, and returns the step that it crossed, unless there's none that way.
+// Moves the place by one, and returns the step that it crossed, unless there's none that way. If
+// that would leave more steps back than the limit, it forgets the oldest.
 pub fn History.move(edit self, is_forward: Bool) -> Step? {
   step = try @steps.get(if is_forward { @steps_back } else { @steps_back - 1 })
+  if is_forward and @steps_back == @limit { @keep_back(@limit - 1) }
   change = if is_forward { 1 } else { -1 }
   @place += change
   @steps_back += change
@@ -84,10 +86,10 @@ pub fn History.seal(edit self) {
   @keep_back(0)
 }
 
-// Unless that raises the limit, it forgets the oldest steps that don't fit. Those ahead are all
+// If that lowers the limit, it forgets the oldest steps that don't fit. Those ahead are all
 // kept, since they're the reader's way back to where they were.
 pub fn History.set_limit(edit self, limit: Limit) {
-  if limit <= @limit { @keep_back((limit - @steps_forward()).clamp(0, @steps_back)) }
+  if limit < @limit { @keep_back((limit - @steps_forward()).clamp(0, @steps_back)) }
   @limit = limit
 }
 

@@ -46,6 +46,12 @@ pub type Player {
       and @remembers(step.whole, step.length)
   }
 
+  // After a move back there's room to come forward again, so a reversal never has to forget.
+  claim if @trip is some(trip) and not trip.is_forward { @steps_back() < @limit() }
+
+  // A trip isn't kept once it would only hold a forgotten scene.
+  claim if @trip is some(trip) { not trip.is_spent(@history) }
+
   // Only a click or a press changes the scenes, mask, style or length that a reversal would play.
   claim every pub method except [go_to, back, forward] {
     if old @trip is some(before) and (@is_playing() or @can_reverse()) {
@@ -53,9 +59,9 @@ pub type Player {
     }
   }
 
-  // Rolling back rewrites nothing, and brings nothing back. Only a new scene, a seal or a new limit
-  // changes what belongs to a place, and each says how.
-  claim every pub method except [go_to, seal, set_limit] { @has_same_story(old self) }
+  // Rolling back rewrites nothing, and brings nothing back. Only a new scene, a press forward, a
+  // seal or a new limit changes what belongs to a place, and each says how.
+  claim every pub method except [go_to, forward, seal, set_limit] { @has_same_story(old self) }
   claim every pub method { @oldest() >= (old self).oldest() }
   claim every pub method except [set_limit] { @limit() == (old self).limit() }
 
@@ -211,10 +217,15 @@ pub fn Player.back(edit self) -> ignorable Bool {
   @press(is_forward: false)
 }
 
-// Heads for the scene after the place, and returns false if there's none.
+// Heads for the scene after the place, and returns false if there's none. If that would leave more
+// steps back than the limit, it forgets the oldest scene.
 pub fn Player.forward(edit self) -> ignorable Bool {
   claim result == ((old self).steps_forward() > 0) and @frame == old @frame
   claim if result { @has_moved(old self, is_forward: true) } else { identical(self, old self) }
+
+  // It forgets just what the limit leaves no room for, and what's remembered is as it was.
+  claim @oldest() == max((old self).oldest(), @place() - @limit())
+  claim @newest() == (old self).newest() and @agrees(old self, @oldest(), @newest())
   claim never panics
 
   @press(is_forward: true)
@@ -349,9 +360,9 @@ pub fn Player.seal(edit self) {
   if @trip is some(trip) and trip.is_spent(@history) { @trip = none }
 }
 
-// Sets how many transitions to keep. Raising the limit forgets nothing. Otherwise the oldest that
-// don't fit are forgotten at once, but none after the place, so the history may stay over the limit
-// until the next new scene. A transition that's playing plays on.
+// Sets how many transitions to keep. Only lowering the limit forgets any. The oldest that don't fit
+// then go at once, but none after the place, so the history may stay over the limit until the
+// reader comes forward or there's a new scene. A transition that's playing plays on.
 pub fn Player.set_limit(edit self, limit: Limit) {
   claim @limit() == limit
   claim if limit == (old self).limit() { identical(self, old self) }
@@ -363,7 +374,7 @@ pub fn Player.set_limit(edit self, limit: Limit) {
 
   // It forgets just the oldest that don't fit, as far as the place.
   claim @oldest()
-    == if limit > (old self).limit() {
+    == if limit >= (old self).limit() {
       (old self).oldest()
     } else {
       max((old self).oldest(), min(@newest() - limit, @place()))

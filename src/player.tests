@@ -496,7 +496,7 @@ test "a reader who has rolled back by more than the new limit can still return" 
   expect player.after(6s) == "rests on BBBB"
   expect player.forward() and player.forward()
   player.skip()
-  expect player.letters() == "DDDD" and player.position() == (3, 2, 0)
+  expect player.letters() == "DDDD" and player.position() == (3, 1, 0)
 }
 
 test "a new scene cuts a history that's over the limit down to it" {
@@ -511,13 +511,11 @@ test "raising the limit forgets nothing even if the history is still over it" {
   var player = story()
   while player.back() {}
   player.set_limit(1)
-  while player.forward() {}
-  player.set_limit(2)
-  expect player.position() == (3, 3, 0)
-
-  // Setting it again isn't raising it.
-  player.set_limit(2)
-  expect player.position() == (3, 2, 0)
+  player.forward()
+  for _ in 0..2 {
+    player.set_limit(2)
+    expect player.position() == (1, 1, 2)
+  }
 }
 
 test "a transition that a lower limit forgets plays on, but can't turn back" {

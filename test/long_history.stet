@@ -42,13 +42,14 @@ fn main() {
     check(player.steps_back() == lower, "the steps under a lower limit")
   }
 
-  // A reader who rolled back before the limit fell keeps every step, until one new scene.
+  // A reader who rolled back before the limit fell keeps every step ahead, and then each press
+  // forward forgets one behind.
   player.set_limit(limit)
   for number in 1..=limit { player.go_to(scenes[number % 3], mask, 1s) }
   while player.back() {}
   player.set_limit(5)
   while player.forward() {}
-  check(player.place() == 500_000 and player.steps_back() == limit, "the place after returning")
+  check(player.place() == 500_000 and player.steps_back() == 5, "the place after returning")
   player.go_to(scenes[0], mask, 1s)
   check(player.steps_back() == 5, "the steps after a new scene")
   check(Clock.monotonic() - start < 5s, "the time that it took")
