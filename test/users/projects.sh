@@ -30,3 +30,13 @@ release_example() {
 every_call() {
   sed 's#^import transitions#import story/transitions#' "$package/test/every_call.stet"
 }
+
+# Starts a package of its own that adds this one, and leaves the shell in its folder. Its source,
+# wrapper.stet, comes from standard input.
+new_wrapper() {
+  cd "$(mktemp -d "$work/XXXXXX")"
+  stet new wrapper package empty < /dev/null
+  cd wrapper
+  cat > wrapper.stet
+  stet add "$package" story/transitions
+}
