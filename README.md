@@ -80,6 +80,9 @@ Stet's runtime decides when freed memory goes back to the system. In our runs on
 ### Without a player
 To scrub, or to apply your own easing, use `Transition(from, to, mask, style)`. Its `frame(progress)` returns any moment from 0.0 to 1.0, and `draw(progress, edit rgba)` writes it into your own buffer. A progress outside that range, a negative time or a limit below one is the caller's bug, and panics.
 
+## From another language
+The package ships no wrapper, but you can write one in a package that adds it. An `export fn` that `fails Problem` gives your engine the same refusal, with its reason and its numbers, and it can take or return the plain data, such as an `Extent`, a `Style` or a `Limit`. Keep a `Picture`, a `Mask`, a `Transition` or a `Player` in a private field of a type of your own. test/wrapper.sh has an example for Python.
+
 ## The demo
     stet build demo/main.stet -o tmp/demo && tmp/demo
 
@@ -145,7 +148,7 @@ The plain version (src/plain.stet) says what a frame looks like, one byte at a t
 - Ranges are checked at run time, and one that's broken panics. That goes for a progress, a softness, a share, a time, a limit and the shapes' arguments.
 
 **Only tested**
-- The built vector code matches the plain version, on the processor that runs the tests. They try every edge width, every number of leftover pixels, generated styles and clicks, and a full screen. The scripts in test/ run twice, with and without AVX-512.
+- The built vector code matches the plain version, on the processor that runs the tests. They try every edge width, every number of leftover pixels, generated styles and clicks, and a full screen. The Stet scripts in test/ run twice, with and without AVX-512.
 - The plain version's soft edge and tint follow their curves in real numbers.
 - A tint is opaque, and its red, green and blue go to the right channels.
 - The built-in masks, combining, and resizing when a side grows or the size stays the same. The shapes, paper, ink, mixing and resizing are compared level for level with plain versions (src/plain_masks.stet), at generated sizes and on a full screen.
@@ -154,3 +157,5 @@ The plain version (src/plain.stet) says what a frame looks like, one byte at a t
 - A player lets go of the scenes that it has forgotten, and a history of 100,000 transitions stays fast.
 - Whole sessions of clicks, presses, reversals, seals and new limits are compared frame for frame with a slow model (src/history.tests).
 - Playing to and fro needs no new picture after the first transition.
+- A game in a project of its own can be released, with an empty cache. A release proves again the claims that the game needs, which takes about a minute, or two with `rebalanced_by`. The scripts in test/ release the example above, and a game that makes every call but that one. slow/release_each_call.sh releases one that makes them all, and one for each call, so run it after changing a claim or a proof.
+- A wrapper builds for Python and JavaScript, and Python gets each refusal with its numbers and its text.

@@ -9,6 +9,9 @@ import ./src/picture
 import ./src/player
 import ./src/transition
 
+// A wrapper for Python can only pass on plain data that's declared in a `pub module`, even if it
+// has an alias here. So those modules say that too, though only this one can be imported. Moving a
+// type to another module would make a game that saves it run `stet accept` again.
 pub type Picture = picture.Picture
 pub type Extent = picture.Extent
 pub type Side = picture.Side

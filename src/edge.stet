@@ -1,6 +1,8 @@
 // The band in which the old scene turns into the new one. It travels from black to white through a
 // mask's levels, and its place and look are all that's needed to draw one moment.
 
+pub module
+
 import ./mask { white }
 import ./picture { Color }
 

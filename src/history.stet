@@ -1,5 +1,7 @@
 // The transitions that a reader has come through, and their place among them.
 
+pub module
+
 import ./transition { Transition }
 
 pub type Span = Duration where it >= 0s
@@ -8,9 +10,9 @@ pub type Span = Duration where it >= 0s
 pub type Limit = Int where it >= 1
 
 // One change of scene, as the game asked for it. It shares the game's scenes and mask.
-pub data Step { whole: Transition, length: Span }
+internal data Step { whole: Transition, length: Span }
 
-pub type History {
+internal type History {
   // There may be more steps than this, if it was lowered while more than that were ahead.
   pub readonly limit: Limit,
 
@@ -30,18 +32,18 @@ pub type History {
   // Each step starts from the scene that the one before it led to.
   claim every at in 1..@steps.size { @steps[at - 1].whole.to == @steps[at].whole.from }
 
-pub fn History.new(limit: Limit) -> History { History { limit } }
+internal fn History.new(limit: Limit) -> History { History { limit } }
 
-pub fn History.steps_forward(self) -> Size { @steps.size - @steps_back }
+internal fn History.steps_forward(self) -> Size { @steps.size - @steps_back }
 
 // The step from the scene of this number to the next, if it's remembered.
-pub spec fn History.step_from(self, number: Int) -> Step? {
+internal spec fn History.step_from(self, number: Int) -> Step? {
   at = number - (@place - @steps_back)
   if 0 <= at < @steps.size { @steps[at] } else { none }
 }
 
 // Moves on by a new step, in place of all those ahead.
-pub fn History.add(edit self, take step: Step) {
+internal fn History.add(edit self, take step: Step) {
   proved require if @step_from(@place - 1) is some(last) { last.whole.to == step.whole.from }
   claim @place == old @place + 1 and @limit == old @limit
   claim @steps_back == min(old @steps_back + 1, @limit) and @steps_forward() == 0
@@ -60,11 +62,11 @@ pub fn History.add(edit self, take step: Step) {
 }
 
 // At a scene every nanosecond, this takes 292 years.
-pub fn out_of_numbers() -> never { panic("an Int can't number any more scenes") }
+internal fn out_of_numbers() -> never { panic("an Int can't number any more scenes") }
 
 // Moves the place by one, and returns the step that it crossed, unless there's none that way. If
 // that would leave more steps back than the limit, it forgets the oldest.
-pub fn History.move(edit self, is_forward: Bool) -> Step? {
+internal fn History.move(edit self, is_forward: Bool) -> Step? {
   step = try @steps.get(if is_forward { @steps_back } else { @steps_back - 1 })
   if is_forward and @steps_back == @limit { @keep_back(@limit - 1) }
   change = if is_forward { 1 } else { -1 }
@@ -74,7 +76,7 @@ pub fn History.move(edit self, is_forward: Bool) -> Step? {
 }
 
 // Forgets every scene before the place.
-pub fn History.seal(edit self) {
+internal fn History.seal(edit self) {
   claim @place == old @place and @limit == old @limit
   claim @steps_back == 0 and @steps_forward() == (old self).steps_forward()
   claim every number in @place..@place + @steps_forward() {
@@ -88,7 +90,7 @@ pub fn History.seal(edit self) {
 
 // If that lowers the limit, it forgets the oldest steps that don't fit. Those ahead are all
 // kept, since they're the reader's way back to where they were.
-pub fn History.set_limit(edit self, limit: Limit) {
+internal fn History.set_limit(edit self, limit: Limit) {
   if limit < @limit { @keep_back((limit - @steps_forward()).clamp(0, @steps_back)) }
   @limit = limit
 }

@@ -1,5 +1,7 @@
 // Gray masks, which say in what order the pixels of a scene change.
 
+pub module
+
 part combining, ink, lattice, paper, rebalancing, shapes, shrinking, ties
 part proofs/averages, proofs/pace, proofs/ranks
 

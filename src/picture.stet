@@ -1,5 +1,7 @@
 // Pictures, their sizes, and what can be wrong with either.
 
+pub module
+
 // With this limit, the bytes of any picture can be counted in a list's size, which is at most 2^48.
 pub type Side = Int where 1 <= it <= 1 << 23
 
