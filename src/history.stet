@@ -67,8 +67,9 @@ internal fn out_of_numbers() -> never { panic("an Int can't number any more scen
 // Moves the place by one, and returns the step that it crossed, unless there's none that way. If
 // that would leave more steps back than the limit, it forgets the oldest.
 internal fn History.move(edit self, is_forward: Bool) -> Step? {
+  // This comes first, since changing `steps` while the step is borrowed would cost a copy.
+  if is_forward and @steps_back == @limit and @steps_forward() > 0 { @keep_back(@limit - 1) }
   step = try @steps.get(if is_forward { @steps_back } else { @steps_back - 1 })
-  if is_forward and @steps_back == @limit { @keep_back(@limit - 1) }
   change = if is_forward { 1 } else { -1 }
   @place += change
   @steps_back += change
