@@ -13,12 +13,12 @@
 ### Known gaps, for the owner to decide
 README.md or NOTES.md allows each of these, but they could hurt a user.
 
-1. **A lower limit frees little if the reader has rolled back, even once they've returned.** With a limit of 100, ask for 25 scenes, press back 20 times and set the limit to 5. Press forward 20 times and skip: there are 20 steps back, under a limit of 5. Set it to 6, and there are still 20. Set it to 6 again, and there are 6, so the same call made twice has two results. At 1920x1080, a game that was warned about memory holds 21 scenes (174 MB) in place of six (50 MB), until it asks for a new scene or sets the limit again. This is NOTES.md's open question.
+1. **A lower limit frees little if the reader has rolled back, even once they've returned.** With a limit of 100, ask for 25 scenes, press back 20 times and set the limit to 5. Press forward 20 times and skip: there are 20 steps back, under a limit of 5. Set it to 6, and there are still 20. Set it to 6 again, and there are 6, so the same call made twice has two results. At 1920x1080, a game that was warned about memory holds 21 scenes (174 MB) in place of six (50 MB), until it asks for a new scene or sets the limit again. This was NOTES.md's open question, and has since been mended.
 2. **A Stet program that never waits doesn't give the memory back.** Ask for a hundred 1920x1080 scenes, skip, and lower the limit from 100 to 5. A program that went on drawing frames without sleeping still held all of its 860 MB after 18 s. With a sleep of 16 ms between frames it fell to 64 MB within 3 s, and with one of 1 ms, within 6 s. Wrapped as a library and called from Python, it gave the memory back at once.
 3. **A scene from before a seal can come back to fill the screen.** Take 4x1 scenes A, B and C, the mask 8192, 24576, 40960, 57344, a hard edge, lengths of 4 s and a limit of 10. From A, ask for B, ask for C and press back, with no time between. After 3.9 s the frame is BBBB. Seal, and press forward. After 3.9 s more it's AAAA, though A is forgotten and had left the screen, because it was the picture at the click. The place is right throughout, and it comes to rest on C.
 
 ## 2027-01-08, at 626fce0
-**One bug found.** It stops a game from shipping. No frame or mask was wrong.
+**One bug found.** It stops a game from shipping. No frame or mask was wrong. The bug and the gap below have since been mended.
 
 ### Bug: a game that calls `back` or `forward` can't be released
 **Input.** The README's example with one more line, in a project of its own.
