@@ -1,5 +1,6 @@
 import crc
 import ./plain_masks
+import ./samples { refusal }
 
 test "an 8-bit mask keeps its black and its white" {
   expect Mask.of_gray8(Extent(3, 1), [0, 1, 255]).levels() == [0, 257, 65_535]
@@ -24,6 +25,11 @@ test "a sweep at any angle has no seam" (degrees: Degrees) {
 
 test "each slat of the blinds is a whole sweep" {
   expect Mask.blinds(Extent(1, 4), 2).levels() == [16_384, 49_152, 16_384, 49_152]
+}
+
+test "a shape's levels are those at the centers of its pixels" {
+  expect Mask.blinds(Extent(5, 1), 2, 0.0).levels() == [13_107, 39_321, 0, 26_214, 52_428]
+  expect Mask.circle(Extent(4, 2)).levels().chunk(each(0, 1), 4) == [46_340, 20_724, 20_724, 46_340]
 }
 
 test "a seam through the middle of a row doesn't split it" {
@@ -55,6 +61,12 @@ test "masks combine pixel by pixel" {
   expect a.mixed(b, 0.25) == strip([100, 800, 65_535])
   expect a.mixed(b, 0.0) == a and a.mixed(b, 1.0) == b
   expect a.mixed(Mask.sweep(Extent(1, 3))) fails :different_extents(_, _)
+}
+
+test "masks of different sizes don't combine, even with the same area" {
+  (wide, tall) = (Mask.sweep(Extent(4, 1)), Mask.sweep(Extent(1, 4)))
+  expect refusal(() => wide.darkest(tall)) == "expected a size of 4x1, but got 1x4"
+  expect refusal(() => wide.lightest(tall)) == "expected a size of 4x1, but got 1x4"
 }
 
 test "stretching fills in the grays between pixels" {

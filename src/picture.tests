@@ -1,7 +1,14 @@
+import ./samples { refusal }
+
 expect Extent(1920, 1080).area() == 2_073_600
 expect Extent(0, 5) fails :impossible_extent(0, 5)
 expect Extent(5, -1) fails :impossible_extent(5, -1)
 expect Extent(Int.max_value(), 2) fails :impossible_extent(_, 2)
+
+test "the longest side is 8,388,608 pixels" {
+  expect Extent(8_388_608, 1).width == 8_388_608
+  expect refusal(() => Extent(8_388_609, 1)) == "no picture can be 8388609x1"
+}
 
 test "a picture takes exactly four bytes for each pixel" {
   extent = Extent(2, 1)

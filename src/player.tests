@@ -1,7 +1,7 @@
 import sim
 import ./edge { Tint }
 import ./picture { Color, Extent }
-import ./samples { plain_frame, scene, small, speckles }
+import ./samples { plain_frame, refusal, scene, small, speckles }
 
 const inky = Style { softness: 0.3, tint: Tint { color: Color { red: 20, green: 10, blue: 60 } } }
 
@@ -695,4 +695,40 @@ test "a scene that a press forgets is let go at once, unless it's still on scree
   if not has_left_the_screen { player.advance(1s) }
   expect not is_held(edit watched)
   expect player.position() == (2, 1, 1)
+}
+
+test "a copy of a player plays, and remembers, apart from the original" {
+  var original = Player(lettered('A'), 10)
+  original.go_to(lettered('B'), left_first(), 4s, hard)
+  original.advance(1s)
+  var copied = copy original
+  original.advance(2s)
+  original.seal()
+  expect original.letters() == "BBBA" and original.steps_back() == 0
+  expect copied.letters() == "BAAA" and copied.steps_back() == 1
+  expect copied.back()
+  expect copied.after(1s) == "rests on AAAA" and copied.position() == (0, 0, 1)
+  expect original.letters() == "BBBA" and original.is_playing()
+}
+
+test "a seal keeps the way forward, even while the history is over its limit" {
+  var player = back_at_the_start()
+  expect player.forward()
+  player.advance(1s)
+  player.seal()
+  expect player.letters() == "BAAA" and player.position() == (1, 0, 2)
+  expect not player.back()
+  expect player.after(3s) == "rests on BBBB"
+  expect player.forward() and player.forward()
+  player.skip()
+  expect player.letters() == "DDDD" and player.position() == (3, 1, 0)
+}
+
+test "a mask of the wrong size leaves the transition playing" {
+  var player = Player(lettered('A'), 10)
+  player.go_to(lettered('B'), left_first(), 4s, hard)
+  player.advance(1s)
+  expect refusal(() => player.go_to(lettered('C'), Mask.sweep(Extent(2, 2)), 4s, hard))
+    == "expected a size of 4x1, but got 2x2"
+  expect player.after(1s) == "BBAA" and player.place() == 1
 }

@@ -2,7 +2,7 @@
 
 import random
 import ./mask { Mask }
-import ./picture { Extent, Picture }
+import ./picture { Extent, Picture, Problem }
 import ./plain
 import ./transition { Transition }
 
@@ -30,4 +30,10 @@ pub fn plain_frame(transition: Transition, progress: F64) -> List<u8> {
     edit rgba,
   )
   rgba
+}
+
+// What a call is refused with, in the words that a game would show.
+pub fn refusal<T>(call: fn() -> T fails Problem) -> Text {
+  _ = call() catch problem { return "{problem}" }
+  "accepted"
 }

@@ -1,5 +1,5 @@
 import ./picture { Color, Extent }
-import ./samples { plain_frame, scene, small, speckles }
+import ./samples { plain_frame, refusal, scene, small, speckles }
 
 fn drawn(transition: Transition, progress: Fraction) -> List<u8> {
   var rgba = List.filled(transition.from.rgba().size, u8(7))
@@ -34,6 +34,26 @@ test "sizes that don't match are refused, even with the same area" {
     532,
     4,
   )
+}
+
+test "a buffer that's too long is refused, and left as it was" {
+  extent = Extent(4, 1)
+  a = Picture.filled(extent, Color { red: 'A', green: 0, blue: 0 })
+  b = Picture.filled(extent, Color { red: 'B', green: 0, blue: 0 })
+  mask = Mask.of_gray16(extent, [8192, 24_576, 40_960, 57_344])
+  wipe = Transition(a, b, mask, Style { softness: 0.0 })
+  var rgba = [u8(7); 17]
+  expect refusal(() => wipe.draw(0.5, edit rgba)) == "expected 16 values for the pixels, but got 17"
+  expect rgba == [7; 17]
+}
+
+test "alpha is blended like the other channels" {
+  dot = Extent(1, 1)
+  clear = Picture.of_rgba(dot, [0, 0, 0, 0])
+  rust = Picture.of_rgba(dot, [200, 100, 50, 255])
+  fade = Transition(clear, rust, Mask.of_gray8(dot, [0]), Style { softness: 1.0 })
+  expect fade.frame(0.25).rgba() == [100, 50, 25, 128]
+  expect drawn(fade, 0.25) == [100, 50, 25, 128]
 }
 
 // Counts the pixels that a hard edge has changed, at each tenth of the way.
