@@ -5,7 +5,8 @@ import ./src/edge { Fraction, Style }
 import ./src/history { Limit, Span }
 import ./src/mask { Mask }
 import ./src/picture { Picture }
-import ./src/player { Player, only_frame, shows_its_moment }
+import ./src/player { Player, keeps, only_frame, remembers, shows_its_moment }
+import ./src/step { Step }
 import ./src/transition { Transition, each_moment_has_one_frame }
 
 // However the time is cut into ticks, the reader sees the transition from the very picture that was
@@ -78,13 +79,14 @@ pub fn reverses_after_the_end(
   claim succeeds and result
 
   expected = Transition(player.scene(), scene, mask, style)
+  spec step = Step { whole: expected, length }
   player.go_to(scene, mask, length, style)
-  prove player.remembers(expected, length)
+  prove remembers(player, step)
   player.advance(played)
   if player.is_playing() { player.skip() }
-  prove player.remembers(expected, length) and player.can_reverse()
+  prove remembers(player, step) and player.can_reverse()
   player.reverse()
-  prove player.remembers(expected, length) and player.micros_left() == length.micros()
+  prove remembers(player, step) and player.micros_left() == length.micros()
   player.advance(back)
   if back >= length {
     return not player.is_playing() and player.frame == expected.from
@@ -148,14 +150,14 @@ pub fn reverses_past_the_click(
 pub fn plays_what_it_crosses(
   take player: Player,
   is_forward: Bool,
-  whole: Transition,
-  length: Span,
+  step: Step,
   elapsed: Span,
 ) -> Bool {
-  proved require player.keeps(player.place() - if is_forward { 0 } else { 1 }, whole, length)
+  proved require keeps(player, player.place() - if is_forward { 0 } else { 1 }, step)
   proved require not player.is_heading(not is_forward)
   claim succeeds and result
 
+  Step { whole, length } = step
   expected = if is_forward {
     Transition(player.frame, whole.to, whole.mask, whole.style)
   } else {

@@ -2,15 +2,12 @@
 
 pub module
 
-import ./transition { Transition }
+import ./step { Step }
 
 pub type Span = Duration where it >= 0s
 
 // How many transitions to keep.
 pub type Limit = Int where it >= 1
-
-// One change of scene, as the game asked for it. It shares the game's scenes and mask.
-internal data Step { whole: Transition, length: Span }
 
 internal type History {
   // There may be more steps than this, if it was lowered while more than that were ahead.

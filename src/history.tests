@@ -7,6 +7,7 @@ import ./mask { Mask }
 import ./picture { Extent, Picture }
 import ./player { Player }
 import ./samples { plain_frame, scene, speckles }
+import ./transition { Transition }
 
 // Each row is one of the kernel's strips, so that a sweep downward leaves most of them alone.
 const extent = Extent { width: 32, height: 3 }

@@ -3,9 +3,10 @@
 part proofs/playing
 
 import ./edge { Fraction, Style }
-import ./history { History, Limit, Span, Step, out_of_numbers }
+import ./history { History, Limit, Span, out_of_numbers }
 import ./mask { Mask }
 import ./picture { Picture, Problem }
+import ./step { Step }
 import ./transition { Transition, ends_are_the_scenes }
 
 // The longest Duration, which outlasts any transition.
@@ -27,11 +28,11 @@ pub type Player {
   // picture.
   canvas: Picture? = none,
 }
-  claim if @trip is some(trip) { @frame.extent == trip.whole.from.extent }
+  claim if @trip is some(trip) { @frame.extent == trip.step.whole.from.extent }
   claim if @canvas is some(canvas) { canvas == @frame }
 
   // The screen always has the plain version's frame for the time, which each redraw relies on.
-  claim if @trip is some(trip) and trip.length > 0s { trip.shows(@frame) }
+  claim if @trip is some(trip) and trip.step.length > 0s { trip.shows(@frame) }
 
   // The screen never rests on a half-changed picture.
   claim if @trip is some(trip) and not trip.is_moving { @frame == trip.goal() }
@@ -43,7 +44,7 @@ pub type Player {
   // The trip is the step that the reader last crossed, so reversing it leads to a place.
   claim if @trip is some(trip) and @can_reverse() {
     (if trip.is_forward { @step_back() } else { @step_forward() }) is some(step)
-      and @remembers(step.whole, step.length)
+      and remembers(self, step)
   }
 
   // After a move back there's room to come forward again, so a reversal never has to forget.
@@ -55,7 +56,7 @@ pub type Player {
   // Only a click or a press changes the scenes, mask, style or length that a reversal would play.
   claim every pub method except [go_to, back, forward] {
     if old @trip is some(before) and (@is_playing() or @can_reverse()) {
-      @remembers(before.whole, before.length)
+      remembers(self, before.step)
     }
   }
 
@@ -75,10 +76,8 @@ pub type Player {
 // time also runs back from 0 to `-length`, where it is. A press back that interrupts starts at 0
 // too, and heads that way.
 type Trip {
-  // From the previous scene to the next.
-  whole: Transition,
+  step: Step,
   interrupted: Picture?,
-  length: Span,
   time: Duration,
   is_forward: Bool,
   is_moving: Bool = true,
@@ -86,15 +85,16 @@ type Trip {
   // Until it has, the frame shares its pixels with a scene or with `interrupted`.
   has_drawn: Bool = false,
 }
-  claim if @interrupted is some(picture) { picture.extent == @whole.from.extent }
-  claim (if @interrupted is none { 0s } else { 0s - @length }) <= @time <= @length
-  claim @is_moving or @interrupted is none and @time == (if @is_forward { @length } else { 0s })
-  claim if @has_drawn { @is_moving and @length > 0s }
+  claim if @interrupted is some(picture) { picture.extent == @step.whole.from.extent }
+  claim (if @interrupted is none { 0s } else { 0s - @step.length }) <= @time <= @step.length
+  claim @is_moving
+    or @interrupted is none and @time == (if @is_forward { @step.length } else { 0s })
+  claim if @has_drawn { @is_moving and @step.length > 0s }
 
 spec fn Trip.shows(self, frame: Picture) -> Bool {
   opaque
 
-  require @length > 0s
+  require @step.length > 0s
 
   @leg().is_frame(@progress(), frame.rgba())
 }
@@ -136,14 +136,14 @@ pub spec fn Player.can_reverse(self) -> Bool {
 spec fn Player.other_scene(self) -> Picture {
   trip = @trip else return @frame
   if not @can_reverse() { return trip.goal() }
-  if trip.is_forward { trip.whole.from } else { trip.whole.to }
+  if trip.is_forward { trip.step.whole.from } else { trip.step.whole.to }
 }
 
 // How many microseconds it has yet to play.
 pub spec fn Player.micros_left(self) -> Int {
   trip = @trip else return 0
   if trip.is_forward {
-    trip.length.micros() - trip.time.micros()
+    trip.step.length.micros() - trip.time.micros()
   } else {
     trip.time.micros() + trip.micros_before_click()
   }
@@ -152,11 +152,11 @@ pub spec fn Player.micros_left(self) -> Int {
 // How many it would take from one scene to the other.
 spec fn Player.micros_in_all(self) -> Int {
   trip = @trip else return 0
-  trip.micros_before_click() + trip.length.micros()
+  trip.micros_before_click() + trip.step.length.micros()
 }
 
 spec fn Trip.micros_before_click(self) -> Int {
-  if @interrupted is none { 0 } else { @length.micros() }
+  if @interrupted is none { 0 } else { @step.length.micros() }
 }
 
 // Starts a transition from the picture on screen, even if that's in the middle of another one. With
@@ -312,8 +312,8 @@ pub fn Player.skip(edit self) {
 
   // A later reversal goes straight from one scene to the other.
   trip.interrupted = none
-  trip.time = if trip.is_forward { trip.length } else { 0s }
-  proof ends_are_the_scenes(trip.whole, @frame.rgba())
+  trip.time = if trip.is_forward { trip.step.length } else { 0s }
+  proof ends_are_the_scenes(trip.step.whole, @frame.rgba())
   if trip.is_spent(@history) { @trip = none }
 }
 
@@ -400,7 +400,7 @@ fn Trip.new(step: Step, take interrupted: Picture?, is_forward: Bool) -> Trip {
   }
 
   time = if is_forward or interrupted is not none { 0s } else { step.length }
-  Trip { whole: step.whole, interrupted, length: step.length, time, is_forward }
+  Trip { step, interrupted, time, is_forward }
 }
 
 // True if it has ended and can never be reversed, so that it would only keep a forgotten scene and
@@ -410,13 +410,13 @@ fn Trip.is_spent(self, history: History) -> Bool {
 }
 
 fn Trip.goal(self) -> Picture {
-  if @is_forward { @whole.to } else { @whole.from }
+  if @is_forward { @step.whole.to } else { @step.whole.from }
 }
 
 // The time at which the trip reaches its goal.
 fn Trip.end(self) -> Duration {
-  if @is_forward { return @length }
-  if @interrupted is none { 0s } else { 0s - @length }
+  if @is_forward { return @step.length }
+  if @interrupted is none { 0s } else { 0s - @step.length }
 }
 
 fn Trip.time_left(self) -> Duration {
@@ -425,10 +425,14 @@ fn Trip.time_left(self) -> Duration {
 
 // Moves to another time, and turns the frame for this one into the frame for that.
 fn Trip.play_to(edit self, time: Duration, edit frame: Picture) {
-  proved require @length > 0s, @is_moving, frame.extent == @whole.from.extent, @shows(frame)
-  proved require time <= @length, time >= 0s or @interrupted is not none and time >= 0s - @length
+  proved require @step.length > 0s,
+    @is_moving,
+    frame.extent == @step.whole.from.extent,
+    @shows(frame)
+  proved require time <= @step.length,
+    time >= 0s or @interrupted is not none and time >= 0s - @step.length
   claim identical(self, Trip { ..old self, time })
-  claim frame.extent == @whole.from.extent and @shows(frame)
+  claim frame.extent == @step.whole.from.extent and @shows(frame)
 
   var shown = @progress()
   if (time < 0s) != @is_before_click() {
@@ -454,22 +458,22 @@ fn Trip.is_before_click(self) -> Bool { @time < 0s }
 fn Trip.leg(self) -> Transition {
   claim never panics
 
-  picture = @interrupted else return @whole
+  picture = @interrupted else return @step.whole
   if @is_before_click() {
-    @whole.between(@whole.from, picture)
+    @step.whole.between(@step.whole.from, picture)
   } else {
-    @whole.between(picture, @whole.to)
+    @step.whole.between(picture, @step.whole.to)
   }
 }
 
 fn Trip.progress(self) -> Fraction {
-  proved require @length > 0s
-  claim if @time == 0s or @time == 0s - @length { result == 0.0 }
-  claim if @time == @length { result == 1.0 }
+  proved require @step.length > 0s
+  claim if @time == 0s or @time == 0s - @step.length { result == 0.0 }
+  claim if @time == @step.length { result == 1.0 }
   claim never panics
 
-  into_leg = if @is_before_click() { @time + @length } else { @time }
-  F64(into_leg.micros()) / F64(@length.micros())
+  into_leg = if @is_before_click() { @time + @step.length } else { @time }
+  F64(into_leg.micros()) / F64(@step.length.micros())
 }
 
 // The rest is what the claims about the history are written in.
@@ -514,7 +518,7 @@ pub spec fn Player.is_heading(self, is_forward: Bool) -> Bool {
 // True if it's about to play this step, from the picture that was on screen before.
 spec fn Player.has_started(self, step: Step, before: Player, is_forward: Bool) -> Bool {
   @trip is some(trip)
-    and @remembers(step.whole, step.length)
+    and remembers(self, step)
     and @is_heading(is_forward)
     and if before.is_playing() {
       identical(trip.interrupted, some(before.frame)) and trip.time == 0s

@@ -2,9 +2,10 @@
 
 part of player
 
-// True if this is its latest change of scene, whether or not that has ended.
-pub spec fn Player.remembers(self, whole: Transition, length: Span) -> Bool {
-  @trip is some(trip) and identical(trip.whole, whole) and trip.length == length
+// True if this is its latest change of scene, whether or not that has ended. It isn't a method,
+// since a public one would put Step in the package's interface.
+pub spec fn remembers(player: Player, step: Step) -> Bool {
+  player.trip is some(trip) and identical(trip.step, step)
 }
 
 // True if it's this far into playing the transition forward.
@@ -12,7 +13,7 @@ pub spec fn Player.is_showing(self, transition: Transition, time: Span, length: 
   @trip is some(trip)
     and trip.is_forward
     and trip.time == time
-    and trip.length == length
+    and trip.step.length == length
     and identical(trip.leg(), transition)
 }
 
@@ -21,16 +22,16 @@ pub spec fn Player.is_at(self, time: Duration, on_screen: Picture) -> Bool {
   @trip is some(trip) and trip.time == time and trip.interrupted == on_screen
 }
 
-// True if its history has this transition, from the scene at this place to the next.
-pub spec fn Player.keeps(self, place: Int, whole: Transition, length: Span) -> Bool {
-  @history.step_from(place) is some(step) and identical(step.whole, whole) and step.length == length
+// True if its history has this step, from the scene at this place to the next.
+pub spec fn keeps(player: Player, place: Int, step: Step) -> Bool {
+  player.history.step_from(place) is some(kept) and identical(kept, step)
 }
 
 // True if it's this far from the start of the transition, whichever way it's playing. The picture
 // at a click is also the end of the transition that leads up to it.
 pub spec fn Player.is_into(self, transition: Transition, time: Span, length: Span) -> Bool {
   trip = @trip else return false
-  if trip.length != length { return false }
+  if trip.step.length != length { return false }
   if trip.time == 0s and time == length { return trip.interrupted == transition.to }
   identical(trip.leg(), transition)
     and time == if trip.is_before_click() { trip.time + length } else { trip.time }
@@ -54,26 +55,28 @@ pub proof fn shows_its_moment(player: Player, transition: Transition, time: Span
 
 // A player's frame is the only one for its time.
 pub proof fn only_frame(player: Player, frame: Picture) {
-  claim if player.trip is some(trip) and trip.length > 0s and trip.shows(frame) {
+  claim if player.trip is some(trip) and trip.step.length > 0s and trip.shows(frame) {
     frame.rgba() == player.frame.rgba()
   }
 
   claim if player.trip is some(trip)
-      and trip.length > 0s
+      and trip.step.length > 0s
       and trip.interrupted is none
       and trip.time == 0s {
-    player.frame == trip.whole.from
+    player.frame == trip.step.whole.from
   }
 
-  claim if player.trip is some(trip) and trip.length > 0s and trip.time == trip.length {
-    player.frame == trip.whole.to
+  claim if player.trip is some(trip) and trip.step.length > 0s and trip.time == trip.step.length {
+    player.frame == trip.step.whole.to
   }
 
-  claim if player.trip is some(trip) and trip.length > 0s and trip.time == 0s - trip.length {
-    player.frame == trip.whole.from
+  claim if player.trip is some(trip)
+      and trip.step.length > 0s
+      and trip.time == 0s - trip.step.length {
+    player.frame == trip.step.whole.from
   }
 
-  if player.trip is some(trip) and trip.length > 0s {
+  if player.trip is some(trip) and trip.step.length > 0s {
     ends_are_the_scenes(trip.leg(), player.frame.rgba())
   }
 }
