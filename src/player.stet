@@ -22,14 +22,13 @@ pub type Player {
   // The latest change of scene. It's kept after it ends, so that the reader can still reverse it,
   // unless the scene that it came from has been forgotten.
   trip: Trip? = none,
-
-  // When a transition ends, `frame` shares its scene's pixels. This keeps the ones that it was
-  // drawn in, which are then the same, so that the next transition can start without copying a
-  // picture.
-  canvas: Picture? = none,
+  canvas: Canvas = :missing,
 }
   claim if @trip is some(trip) { @frame.extent == trip.step.whole.from.extent }
-  claim if @canvas is some(canvas) { canvas == @frame }
+  claim if @canvas is :spare(picture) { picture == @frame }
+  claim if @canvas is :on_screen {
+    @trip is some(trip) and trip.is_moving and trip.step.length > 0s
+  }
 
   // The screen always has the plain version's frame for the time, which each redraw relies on.
   claim if @trip is some(trip) and trip.step.length > 0s { trip.shows(@frame) }
@@ -71,6 +70,24 @@ pub type Player {
     identical(@history, old @history)
   }
 
+// Where a player's own pixels are. It redraws those in place, which only touches the ones near the
+// edge. Drawing over a scene's pixels would mean copying them all first.
+type Canvas =
+  // It has none, so the next tick draws a whole new picture.
+  | missing
+
+  // They're `frame`, which the playing trip has drawn.
+  | on_screen
+
+  // A trip has ended, and `frame` shares its scene's pixels. These show the same, and wait here for
+  // the next trip.
+  | spare(Picture)
+
+// A trip that interrupts keeps the picture on screen, so that can't be drawn over any more.
+fn Canvas.give_up_screen(edit self) {
+  if self is :on_screen { self = :missing }
+}
+
 // A trip's time runs from 0, where the screen was when the reader clicked, to `length`, at the next
 // scene. If that click interrupted another trip, the screen wasn't showing the previous scene, so
 // time also runs back from 0 to `-length`, where it is. A press back that interrupts starts at 0
@@ -81,15 +98,11 @@ type Trip {
   time: Duration,
   is_forward: Bool,
   is_moving: Bool = true,
-
-  // Until it has, the frame shares its pixels with a scene or with `interrupted`.
-  has_drawn: Bool = false,
 }
   claim if @interrupted is some(picture) { picture.extent == @step.whole.from.extent }
   claim (if @interrupted is none { 0s } else { 0s - @step.length }) <= @time <= @step.length
   claim @is_moving
     or @interrupted is none and @time == (if @is_forward { @step.length } else { 0s })
-  claim if @has_drawn { @is_moving and @step.length > 0s }
 
 spec fn Trip.shows(self, frame: Picture) -> Bool {
   opaque
@@ -206,6 +219,7 @@ pub fn Player.go_to(edit self, scene: Picture, mask: Mask, length: Span, style: 
   interrupted = @interrupted()
   @history.add(step)
   @trip = Trip(step, interrupted, is_forward: true)
+  @canvas.give_up_screen()
 }
 
 // Heads for the scene before the place, and returns false if there's none.
@@ -238,6 +252,7 @@ fn Player.press(edit self, is_forward: Bool) -> Bool {
     trip.is_forward = is_forward
   } else {
     @trip = Trip(step, interrupted, is_forward)
+    @canvas.give_up_screen()
   }
 
   true
@@ -266,7 +281,7 @@ pub fn Player.advance(edit self, elapsed: Span) {
   claim if @is_playing() {
     @trip is some(now)
       and old @trip is some(before)
-      and identical(now, Trip { ..before, time: now.time, has_drawn: true })
+      and identical(now, Trip { ..before, time: now.time })
   }
 
   claim never panics
@@ -276,15 +291,17 @@ pub fn Player.advance(edit self, elapsed: Span) {
   if elapsed >= trip.time_left() { return @skip() }
 
   time = if trip.is_forward { trip.time + elapsed } else { trip.time - elapsed }
-  if @canvas.take() is some(canvas) {
-    @frame = canvas
-    trip.has_drawn = true
+  match replace(edit @canvas, :on_screen) {
+    :missing => {
+      trip.time = time
+      @frame = trip.leg().frame(trip.progress())
+    }
+    :on_screen => trip.play_to(time, edit @frame)
+    :spare(picture) => {
+      @frame = picture
+      trip.play_to(time, edit @frame)
+    }
   }
-
-  if trip.has_drawn { return trip.play_to(time, edit @frame) }
-  trip.time = time
-  trip.has_drawn = true
-  @frame = trip.leg().frame(trip.progress())
 }
 
 // Jumps to the end of the transition, in whichever direction it's going.
@@ -298,17 +315,19 @@ pub fn Player.skip(edit self) {
   claim never panics
 
   edit trip = @trip else return
-  if trip.has_drawn {
+  if not trip.is_moving { return }
+
+  if @canvas is :on_screen {
     trip.play_to(trip.end(), edit @frame)
     proof ends_are_the_scenes(trip.leg(), @frame.rgba())
-    @canvas = @frame
-  } else if trip.is_moving {
-    @canvas = none
+    @canvas = :spare(@frame)
+  } else {
+    // A spare one would still show the scene that's being left.
+    @canvas = :missing
   }
 
   @frame = trip.goal()
   trip.is_moving = false
-  trip.has_drawn = false
 
   // A later reversal goes straight from one scene to the other.
   trip.interrupted = none

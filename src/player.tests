@@ -118,7 +118,7 @@ test "however the reader clicks, nothing jumps and the right scene stays" (click
       expect player.frame.rgba() == plain_frame(trip.leg(), trip.progress())
     }
 
-    if player.canvas is some(canvas) { expect canvas == player.frame }
+    if player.canvas is :spare(picture) { expect picture == player.frame }
     if not player.is_playing() {
       expect player.frame == scene(wanted)
     } else if click is not :wait(_) {
@@ -184,7 +184,7 @@ test "an endless transition can be skipped either way" {
 
   goal = player.scene()
   player.skip()
-  expect player.frame == goal and player.canvas == goal
+  expect player.frame == goal and player.canvas == :spare(goal)
 }
 
 test "after the first transition, playing to and fro needs no new picture" {
