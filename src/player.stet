@@ -2,12 +2,13 @@
 
 part proofs/playing
 
-import ./edge { Fraction, Style }
+import ./edge { Style }
 import ./history { History, Limit, Span, out_of_numbers }
 import ./mask { Mask }
 import ./picture { Picture, Problem }
 import ./step { Step }
 import ./transition { Transition, ends_are_the_scenes }
+import ./trip { Trip }
 
 // The longest Duration, which outlasts any transition.
 const eternity = Duration.from_ms(Int.max_value())
@@ -50,7 +51,7 @@ pub type Player {
   claim if @trip is some(trip) and not trip.is_forward { @steps_back() < @limit() }
 
   // A trip isn't kept once it would only hold a forgotten scene.
-  claim if @trip is some(trip) { not trip.is_spent(@history) }
+  claim if @trip is some(trip) { not is_spent(trip, @history) }
 
   // Only a click or a press changes the scenes, mask, style or length that a reversal would play.
   claim every pub method except [go_to, back, forward] {
@@ -86,30 +87,6 @@ type Canvas =
 // A trip that interrupts keeps the picture on screen, so that can't be drawn over any more.
 fn Canvas.give_up_screen(edit self) {
   if self is :on_screen { self = :missing }
-}
-
-// A trip's time runs from 0, where the screen was when the reader clicked, to `length`, at the next
-// scene. If that click interrupted another trip, the screen wasn't showing the previous scene, so
-// time also runs back from 0 to `-length`, where it is. A press back that interrupts starts at 0
-// too, and heads that way.
-type Trip {
-  step: Step,
-  interrupted: Picture?,
-  time: Duration,
-  is_forward: Bool,
-  is_moving: Bool = true,
-}
-  claim if @interrupted is some(picture) { picture.extent == @step.whole.from.extent }
-  claim (if @interrupted is none { 0s } else { 0s - @step.length }) <= @time <= @step.length
-  claim @is_moving
-    or @interrupted is none and @time == (if @is_forward { @step.length } else { 0s })
-
-spec fn Trip.shows(self, frame: Picture) -> Bool {
-  opaque
-
-  require @step.length > 0s
-
-  @leg().is_frame(@progress(), frame.rgba())
 }
 
 // Beyond `limit` transitions, the oldest is forgotten.
@@ -166,10 +143,6 @@ pub spec fn Player.micros_left(self) -> Int {
 spec fn Player.micros_in_all(self) -> Int {
   trip = @trip else return 0
   trip.micros_before_click() + trip.step.length.micros()
-}
-
-spec fn Trip.micros_before_click(self) -> Int {
-  if @interrupted is none { 0 } else { @step.length.micros() }
 }
 
 // Starts a transition from the picture on screen, even if that's in the middle of another one. With
@@ -249,7 +222,7 @@ fn Player.press(edit self, is_forward: Bool) -> Bool {
   interrupted = @interrupted()
   step = @history.move(is_forward) else return false
   if edit @trip is some(trip) and trip.is_moving and trip.is_forward != is_forward {
-    trip.is_forward = is_forward
+    trip.turn_around()
   } else {
     @trip = Trip(step, interrupted, is_forward)
     @canvas.give_up_screen()
@@ -279,9 +252,7 @@ pub fn Player.advance(edit self, elapsed: Span) {
 
   // Nothing but the time moves, so the frames are all from the transition that was set up.
   claim if @is_playing() {
-    @trip is some(now)
-      and old @trip is some(before)
-      and identical(now, Trip { ..before, time: now.time })
+    @trip is some(now) and old @trip is some(before) and now.continues(before)
   }
 
   claim never panics
@@ -290,12 +261,9 @@ pub fn Player.advance(edit self, elapsed: Span) {
   if not trip.is_moving { return }
   if elapsed >= trip.time_left() { return @skip() }
 
-  time = if trip.is_forward { trip.time + elapsed } else { trip.time - elapsed }
+  time = trip.time_after(elapsed)
   match replace(edit @canvas, :on_screen) {
-    :missing => {
-      trip.time = time
-      @frame = trip.leg().frame(trip.progress())
-    }
+    :missing => @frame = trip.jump_to(time)
     :on_screen => trip.play_to(time, edit @frame)
     :spare(picture) => {
       @frame = picture
@@ -327,13 +295,8 @@ pub fn Player.skip(edit self) {
   }
 
   @frame = trip.goal()
-  trip.is_moving = false
-
-  // A later reversal goes straight from one scene to the other.
-  trip.interrupted = none
-  trip.time = if trip.is_forward { trip.step.length } else { 0s }
-  proof ends_are_the_scenes(trip.step.whole, @frame.rgba())
-  if trip.is_spent(@history) { @trip = none }
+  trip.finish()
+  drop_if_spent(edit @trip, @history)
 }
 
 // Plays the latest transition the other way, from wherever it is, even if it has ended, and the
@@ -360,8 +323,7 @@ pub fn Player.reverse(edit self) {
 
   edit trip = @trip else return
   if @history.move(not trip.is_forward) is none { return }
-  trip.is_moving = true
-  trip.is_forward = not trip.is_forward
+  trip.turn_around()
 }
 
 // Forgets every scene before the place. A transition that's playing plays on.
@@ -376,7 +338,7 @@ pub fn Player.seal(edit self) {
   claim never panics
 
   @history.seal()
-  if @trip is some(trip) and trip.is_spent(@history) { @trip = none }
+  drop_if_spent(edit @trip, @history)
 }
 
 // Sets how many transitions to keep. Only lowering the limit forgets any. The oldest that don't fit
@@ -405,94 +367,18 @@ pub fn Player.set_limit(edit self, limit: Limit) {
   claim never panics
 
   @history.set_limit(limit)
-  if @trip is some(trip) and trip.is_spent(@history) { @trip = none }
+  drop_if_spent(edit @trip, @history)
 }
 
-fn Trip.new(step: Step, take interrupted: Picture?, is_forward: Bool) -> Trip {
-  proved require if interrupted is some(picture) { picture.extent == step.whole.from.extent }
-
-  // It starts on the picture that's on screen. Without this claim, a game's release searches
-  // through every byte of the frame for each caller, and may reach its limit.
-  spec on_screen = old interrupted else if is_forward { step.whole.from } else { step.whole.to }
-  claim if step.length > 0s { result.shows(on_screen) } by {
-    ends_are_the_scenes(result.leg(), on_screen.rgba())
-  }
-
-  time = if is_forward or interrupted is not none { 0s } else { step.length }
-  Trip { step, interrupted, time, is_forward }
+// True if a trip has ended and can never be reversed, so that it would only keep a forgotten scene
+// and its mask in memory.
+fn is_spent(trip: Trip, history: History) -> Bool {
+  not trip.is_moving and trip.is_forward and history.steps_back == 0
 }
 
-// True if it has ended and can never be reversed, so that it would only keep a forgotten scene and
-// its mask in memory.
-fn Trip.is_spent(self, history: History) -> Bool {
-  not @is_moving and @is_forward and history.steps_back == 0
-}
-
-fn Trip.goal(self) -> Picture {
-  if @is_forward { @step.whole.to } else { @step.whole.from }
-}
-
-// The time at which the trip reaches its goal.
-fn Trip.end(self) -> Duration {
-  if @is_forward { return @step.length }
-  if @interrupted is none { 0s } else { 0s - @step.length }
-}
-
-fn Trip.time_left(self) -> Duration {
-  if @is_forward { @end() - @time } else { @time - @end() }
-}
-
-// Moves to another time, and turns the frame for this one into the frame for that.
-fn Trip.play_to(edit self, time: Duration, edit frame: Picture) {
-  proved require @step.length > 0s,
-    @is_moving,
-    frame.extent == @step.whole.from.extent,
-    @shows(frame)
-  proved require time <= @step.length,
-    time >= 0s or @interrupted is not none and time >= 0s - @step.length
-  claim identical(self, Trip { ..old self, time })
-  claim frame.extent == @step.whole.from.extent and @shows(frame)
-
-  var shown = @progress()
-  if (time < 0s) != @is_before_click() {
-    // One leg ends on the picture that the other starts from.
-    at_click = if @is_before_click() { 1.0 } else { 0.0 }
-    @leg().update(edit frame, shown, at_click)
-    shown = 1.0 - at_click
-    proof {
-      ends_are_the_scenes(@leg(), frame.rgba())
-      prove @interrupted is some(picture) and frame.rgba() == picture.rgba()
-    }
-  }
-
-  @time = time
-  proof ends_are_the_scenes(@leg(), frame.rgba())
-  prove @leg().is_frame(shown, frame.rgba())
-  @leg().update(edit frame, shown, @progress())
-}
-
-fn Trip.is_before_click(self) -> Bool { @time < 0s }
-
-// The transition that's playing at this time.
-fn Trip.leg(self) -> Transition {
-  claim never panics
-
-  picture = @interrupted else return @step.whole
-  if @is_before_click() {
-    @step.whole.between(@step.whole.from, picture)
-  } else {
-    @step.whole.between(picture, @step.whole.to)
-  }
-}
-
-fn Trip.progress(self) -> Fraction {
-  proved require @step.length > 0s
-  claim if @time == 0s or @time == 0s - @step.length { result == 0.0 }
-  claim if @time == @step.length { result == 1.0 }
-  claim never panics
-
-  into_leg = if @is_before_click() { @time + @step.length } else { @time }
-  F64(into_leg.micros()) / F64(@step.length.micros())
+// This can't be a method, since a player's claims don't hold until it has run.
+fn drop_if_spent(edit latest: Trip?, history: History) {
+  if latest is some(trip) and is_spent(trip, history) { latest = none }
 }
 
 // The rest is what the claims about the history are written in.
@@ -548,9 +434,7 @@ spec fn Player.has_started(self, step: Step, before: Player, is_forward: Bool) -
 
 // True if it's playing the same trip as before, from the same time, but the other way.
 spec fn Player.has_turned(self, before: Player) -> Bool {
-  @trip is some(now)
-    and before.trip is some(trip)
-    and identical(now, Trip { ..trip, is_moving: true, is_forward: not trip.is_forward })
+  @trip is some(now) and before.trip is some(trip) and now.reverses(trip)
 }
 
 // True if it has moved by one place, and is playing the step that it crossed.
