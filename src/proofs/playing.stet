@@ -2,12 +2,6 @@
 
 part of player
 
-// True if this is its latest change of scene, whether or not that has ended. It isn't a method,
-// since a public one would put Step in the package's interface.
-pub spec fn remembers(player: Player, step: Step) -> Bool {
-  player.trip is some(trip) and identical(trip.step, step)
-}
-
 // True if it's this far into playing the transition forward.
 pub spec fn Player.is_showing(self, transition: Transition, time: Span, length: Span) -> Bool {
   @trip is some(trip)
