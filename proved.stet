@@ -5,7 +5,9 @@ import ./src/edge { Fraction, Style }
 import ./src/history { Limit, Span }
 import ./src/mask { Mask }
 import ./src/picture { Picture }
-import ./src/player { Player, keeps, only_frame, remembers, shows_its_moment }
+import ./src/player {
+  Player, has_one_frame, keeps, remembers, shows_a_scene_at_each_end, shows_its_moment,
+}
 import ./src/step { Step }
 import ./src/transition { Transition, each_moment_has_one_frame }
 
@@ -27,7 +29,10 @@ pub fn plays_from_the_screen(
   var played: Span = 0s
   for at, tick in ticks {
     invariant if player.is_playing() {
-      player.is_showing(expected, played, length) and (at == 0 or played < length)
+      player.is_heading(is_forward: true)
+        and player.is_into(expected, played, length)
+        and player.micros_left() == length.micros() - played.micros()
+        and (at == 0 or played < length)
     } else {
       played >= length and player.frame == scene
     }
@@ -60,7 +65,8 @@ pub fn reversing_retraces(take player: Player, elapsed: Span) -> Bool {
   if not player.is_playing() { return true }
   player.reverse()
   player.advance(elapsed)
-  proof only_frame(before, player.frame)
+  proof has_one_frame(before, player.frame)
+  proof shows_a_scene_at_each_end(before)
   player.frame == on_screen
 }
 
@@ -127,7 +133,7 @@ pub fn reverses_past_the_click(
   player.reverse()
   player.advance(played)
   prove player.is_playing() and player.is_at(0s, expected.to)
-  proof only_frame(clicked, player.frame)
+  proof has_one_frame(clicked, player.frame)
   if player.frame != expected.to { return false }
 
   player.advance(beyond)

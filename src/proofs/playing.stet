@@ -2,15 +2,6 @@
 
 part of player
 
-// True if it's this far into playing the transition forward.
-pub spec fn Player.is_showing(self, transition: Transition, time: Span, length: Span) -> Bool {
-  @trip is some(trip)
-    and trip.is_forward
-    and trip.time == time
-    and trip.step.length == length
-    and identical(trip.leg(), transition)
-}
-
 // True if its time is counted from a click ahead, which found this picture on screen.
 pub spec fn Player.is_at(self, time: Duration, on_screen: Picture) -> Bool {
   @trip is some(trip) and trip.time == time and trip.interrupted == on_screen
@@ -26,7 +17,7 @@ pub spec fn keeps(player: Player, place: Int, step: Step) -> Bool {
 pub spec fn Player.is_into(self, transition: Transition, time: Span, length: Span) -> Bool {
   trip = @trip else return false
   if trip.step.length != length { return false }
-  if trip.time == 0s and time == length { return trip.interrupted == transition.to }
+  if trip.time == 0s and time == length and length > 0s { return trip.interrupted == transition.to }
   identical(trip.leg(), transition)
     and time == if trip.is_before_click() { trip.time + length } else { trip.time }
 }
@@ -48,26 +39,19 @@ pub proof fn shows_its_moment(player: Player, transition: Transition, time: Span
 }
 
 // A player's frame is the only one for its time.
-pub proof fn only_frame(player: Player, frame: Picture) {
+pub proof fn has_one_frame(player: Player, frame: Picture) {
   claim if player.trip is some(trip) and trip.step.length > 0s and trip.shows(frame) {
     frame.rgba() == player.frame.rgba()
   }
+}
 
-  claim if player.trip is some(trip)
-      and trip.step.length > 0s
-      and trip.interrupted is none
-      and trip.time == 0s {
-    player.frame == trip.step.whole.from
-  }
-
-  claim if player.trip is some(trip) and trip.step.length > 0s and trip.time == trip.step.length {
-    player.frame == trip.step.whole.to
-  }
-
-  claim if player.trip is some(trip)
-      and trip.step.length > 0s
-      and trip.time == 0s - trip.step.length {
-    player.frame == trip.step.whole.from
+// At either end of its time, a player shows a whole scene, even if it's still playing.
+pub proof fn shows_a_scene_at_each_end(player: Player) {
+  claim if player.trip is some(trip) and trip.step.length > 0s {
+    Step { whole, length } = trip.step
+    (if trip.time == length { player.frame == whole.to })
+      and (if trip.time == 0s - length { player.frame == whole.from })
+      and (if trip.time == 0s and trip.interrupted is none { player.frame == whole.from })
   }
 
   if player.trip is some(trip) and trip.step.length > 0s {
