@@ -2,39 +2,6 @@
 
 part of mask
 
-// Paper and ink are made in square tiles of this side.
-const side = 16
-
-type Tile = [[u16; side]; side]
-
-// `fill` gets a tile's left and top. Tiles may hang over the picture's edge.
-fn in_tiles(extent: Extent, fill: pure fn(Size, Size, edit Tile)) -> List<u16> {
-  claim result.size == extent.area()
-
-  in_bands(extent, (top, edit band) => {
-    var tile = [[u16(0); side]; side]
-    rows = band.size / extent.width
-    for y in 0..rows by side {
-      for x in 0..extent.width by side {
-        fill(x, top + y, edit tile)
-        for row in 0..min(side, rows - y) {
-          at = (y + row) * extent.width + x
-          if x + side <= extent.width {
-            band[at..at + side].copy_from(tile[row])
-          } else {
-            band[at..at + extent.width - x].copy_from(tile[row][..extent.width - x])
-          }
-        }
-      }
-    }
-  })
-}
-
-// The center of each of a tile's rows or columns.
-const centers: [F64; side] = [
-  0.5, 1.5, 2.5, 3.5, 4.5, 5.5, 6.5, 7.5, 8.5, 9.5, 10.5, 11.5, 12.5, 13.5, 14.5, 15.5,
-]
-
 // Drops of ink that land one after another, and bleed outward at an even pace until they meet.
 pub fn Mask.ink(extent: Extent, seed: Int = 0, drops: Count = 5) -> Mask {
   pools = Pools.of(extent, seed, drops)

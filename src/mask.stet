@@ -2,7 +2,8 @@
 
 pub module
 
-part combining, ink, lattice, paper, rebalancing, shapes, shrinking, ties
+part ink, lattice, paper, shapes, tiling
+part combining, rebalancing, resizing, shrinking, stretching, ties
 part proofs/averages, proofs/pace, proofs/ranks
 
 import parallel
@@ -46,6 +47,8 @@ pub fn Mask.of_gray16(extent: Extent, take grays: List<u16>) -> Mask fails Probl
 // Each pixel's level, from 0 for black to 65,535 for white.
 pub fn Mask.levels(self) -> [u16] { @grays.value }
 
+fn Mask.row(self, y: Size) -> [u16] { @levels()[y * @extent.width..(y + 1) * @extent.width] }
+
 internal fn Mask.outline(self) -> [Block] { @blocks.value }
 
 fn Mask.outlined(extent: Extent, take grays: List<u16>) -> Mask {
@@ -54,18 +57,4 @@ fn Mask.outlined(extent: Extent, take grays: List<u16>) -> Mask {
 
   blocks = outline.of(grays)
   Mask { extent, grays: Frozen.of(grays), blocks: Frozen.of(blocks) }
-}
-
-// Makes a mask's levels on all cores. `fill` gets some whole rows, and the number of the first.
-fn in_bands(extent: Extent, fill: pure fn(Size, edit [u16])) -> List<u16> {
-  claim result.size == extent.area()
-
-  // Paper needs every band to start on a row of tiles.
-  rows = 16_384.ceil_div(extent.width).round_up(side)
-  var grays = List.filled(extent.area(), u16(0))
-  grays.parallel_chunks(
-    rows * extent.width,
-    (start, edit band) => fill(start / extent.width, edit band),
-  )
-  grays
 }
