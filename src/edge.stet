@@ -48,20 +48,20 @@ internal fn Style.edge_at(self, progress: Fraction) -> Edge {
 
   claim never panics
 
-  width = 1 + part_of(white - 1, @softness)
+  width = 1 + scaled(white - 1, @softness)
   tint = @tint else Tint { color: Color { red: 0, green: 0, blue: 0 }, strength: 0.0 }
   Edge {
-    front: part_of(white + width, progress),
+    front: scaled(white + width, progress),
     width,
     tint: tint.color,
-    strength: part_of(256, tint.strength),
+    strength: scaled(256, tint.strength),
   }
 }
 
 spec fn is_nearest(whole: Int, exact: F64) -> Bool { (F64(whole) - exact).abs() <= 0.500_001 }
 
-// Rounds to the nearest whole number.
-fn part_of(whole: Int, fraction: Fraction) -> Int {
+// That fraction of a number, rounded to the nearest whole one.
+fn scaled(whole: Int, fraction: Fraction) -> Int {
   require 0 <= whole <= 2 * white
   claim if fraction == 0.0 { result == 0 }
   claim if fraction == 1.0 { result == whole }
@@ -80,12 +80,12 @@ internal proof fn edge_only_moves_on(style: Style, early: Fraction, late: Fracti
   claim style.edge_at(early).front <= style.edge_at(late).front
   claim style.edge_at(late) == Edge { ..style.edge_at(early), front: style.edge_at(late).front }
 
-  parts_keep_order(white + style.edge_at(early).width, early, late)
+  scaling_keeps_order(white + style.edge_at(early).width, early, late)
 }
 
-proof fn parts_keep_order(whole: Front, less: Fraction, more: Fraction) {
+proof fn scaling_keeps_order(whole: Front, less: Fraction, more: Fraction) {
   require less <= more
-  claim part_of(whole, less) <= part_of(whole, more)
+  claim scaled(whole, less) <= scaled(whole, more)
 
   prove F64(whole) * less <= F64(whole) * more
   prove (F64(whole) * less).round() <= (F64(whole) * more).round()

@@ -41,25 +41,25 @@ inline fn Pools.arrival(self, drop: Drop, x: F64, y: F64) -> F64 {
 // Averages the time at which ink reaches each pixel with the paper, which has the given weight.
 simd fn Pools.mix_into(self, left: Size, top: Size, weight: Weight, edit tile: Tile) {
   simd512.enable()
-  middle_x = F64(left + side / 2)
-  middle_y = F64(top + side / 2)
+  middle_x = F64(left + tile_side / 2)
+  middle_y = F64(top + tile_side / 2)
   var earliest = F64.infinity()
   for drop in @drops { earliest = min(earliest, @arrival(drop, middle_x, middle_y)) }
 
   // No pixel is as much as 11 from the middle, so a drop that's 22 behind there is never first.
-  var arrivals = [[1.0; side]; side]
+  var arrivals = [[1.0; tile_side]; tile_side]
   for drop in @drops {
     if @arrival(drop, middle_x, middle_y) > earliest + 22.0 * @per_pixel { continue }
-    for y in 0..side {
-      for k in 0..side {
-        arrival = @arrival(drop, F64(left) + centers[k], F64(top) + centers[y])
+    for y in 0..tile_side {
+      for k in 0..tile_side {
+        arrival = @arrival(drop, F64(left) + pixel_centers[k], F64(top) + pixel_centers[y])
         arrivals[y][k] = if arrival < arrivals[y][k] { arrival } else { arrivals[y][k] }
       }
     }
   }
 
-  for y in 0..side {
-    for k in 0..side {
+  for y in 0..tile_side {
+    for k in 0..tile_side {
       tile[y][k] = average(level_of(arrivals[y][k]), tile[y][k], weight)
     }
   }

@@ -40,13 +40,13 @@ const rounding = 1.0 / 32.0
 
 // `start` is the place of the picture's top left, in cells.
 fn Lattice.of(extent: Extent, start: Point, step: Point) -> Lattice? {
-  square = if reach(side, step) < 1.5 { side } else { patch }
+  square = if reach(tile_side, step) < 1.5 { tile_side } else { patch_side }
   margin = reach(square, step)
   if margin >= 1.5 { return none }
 
   // Tiles hang over the picture's edge, and have cells to spare around them.
-  width = F64(extent.width.round_up(side))
-  height = F64(extent.height.round_up(side))
+  width = F64(extent.width.round_up(tile_side))
+  height = F64(extent.height.round_up(tile_side))
   middle = start.moved(step, width / 2.0, height / 2.0)
   half_across = (width * step.x.abs() + height * step.y.abs()) / 2.0
   half_down = (width * step.y.abs() + height * step.x.abs()) / 2.0
@@ -60,7 +60,8 @@ fn Lattice.of(extent: Extent, start: Point, step: Point) -> Lattice? {
   corners.parallel_chunks(stride, (at, edit row) => find_corners(left, top + at / stride, edit row))
   first = start.moved(step, F64(square) / 2.0, F64(square) / 2.0)
   least = (fixed(first.x - margin), fixed(first.y - margin))
-  ahead = (fixed(step.y * F64(2 * side)) >> 36) * stride + (fixed(step.x * F64(2 * side)) >> 36)
+  ahead =
+    (fixed(step.y * F64(2 * tile_side)) >> 36) * stride + (fixed(step.x * F64(2 * tile_side)) >> 36)
   Lattice { corners, left, top, stride, square, least, step: (fixed(step.x), fixed(step.y)), ahead }
 }
 

@@ -50,15 +50,15 @@ test "a circle from outside the picture wastes no time in reaching it" {
   expect levels.is_sorted() and levels[0] < 400 and levels[99] > 65_100
 }
 
-fn strip(take levels: List<u16>) -> Mask { Mask.of_gray16(Extent(levels.size, 1), levels) }
+fn row_of(take levels: List<u16>) -> Mask { Mask.of_gray16(Extent(levels.size, 1), levels) }
 
 test "masks combine pixel by pixel" {
-  a = strip([0, 1000, 65_535])
-  b = strip([400, 200, 65_535])
-  expect a.inverted() == strip([65_535, 64_535, 0])
-  expect a.darkest(b) == strip([0, 200, 65_535])
-  expect a.lightest(b) == strip([400, 1000, 65_535])
-  expect a.mixed(b, 0.25) == strip([100, 800, 65_535])
+  a = row_of([0, 1000, 65_535])
+  b = row_of([400, 200, 65_535])
+  expect a.inverted() == row_of([65_535, 64_535, 0])
+  expect a.darkest(b) == row_of([0, 200, 65_535])
+  expect a.lightest(b) == row_of([400, 1000, 65_535])
+  expect a.mixed(b, 0.25) == row_of([100, 800, 65_535])
   expect a.mixed(b, 0.0) == a and a.mixed(b, 1.0) == b
   expect a.mixed(Mask.sweep(Extent(1, 3))) fails :different_extents(_, _)
 }
@@ -70,27 +70,27 @@ test "masks of different sizes don't combine, even with the same area" {
 }
 
 test "stretching fills in the grays between pixels" {
-  expect strip([0, 400]).resized(Extent(4, 1)) == strip([0, 100, 300, 400])
-  expect strip([0, white]).resized(Extent(4, 1)) == strip([0, 16_384, 49_151, white])
+  expect row_of([0, 400]).resized(Extent(4, 1)) == row_of([0, 100, 300, 400])
+  expect row_of([0, white]).resized(Extent(4, 1)) == row_of([0, 16_384, 49_151, white])
   expect Mask.of_gray16(Extent(1, 2), [0, 400]).resized(Extent(1, 4)).levels() == [0, 100, 300, 400]
-  expect strip([0, 100, 300, 400]).resized(Extent(2, 1)) == strip([50, 350])
+  expect row_of([0, 100, 300, 400]).resized(Extent(2, 1)) == row_of([50, 350])
 }
 
 test "shrinking averages all that a pixel covers" {
-  expect strip([0, white, white, white, white, white]).resized(Extent(2, 1))
-    == strip([43_690, white])
+  expect row_of([0, white, white, white, white, white]).resized(Extent(2, 1))
+    == row_of([43_690, white])
   dot = Mask.of_gray8(Extent(3, 3), [255, 255, 255, 255, 0, 255, 255, 255, 255])
-  expect dot.resized(Extent(1, 1)) == strip([58_253])
+  expect dot.resized(Extent(1, 1)) == row_of([58_253])
 }
 
 test "a pixel that's partly covered counts by that part" {
-  expect strip([0, 10_000, 20_000, 30_000, 40_000]).resized(Extent(2, 1)) == strip([8000, 32_000])
-  expect strip([0, white, 0]).resized(Extent(2, 1)) == strip([21_845, 21_845])
+  expect row_of([0, 10_000, 20_000, 30_000, 40_000]).resized(Extent(2, 1)) == row_of([8000, 32_000])
+  expect row_of([0, white, 0]).resized(Extent(2, 1)) == row_of([21_845, 21_845])
 }
 
 test "an average is rounded once, and a half rounds up" {
-  expect strip([0, 0, 0, 2]).resized(Extent(1, 1)) == strip([1])
-  expect Mask.of_gray16(Extent(2, 2), [0, 0, 0, 1]).resized(Extent(1, 1)) == strip([0])
+  expect row_of([0, 0, 0, 2]).resized(Extent(1, 1)) == row_of([1])
+  expect Mask.of_gray16(Extent(2, 2), [0, 0, 0, 1]).resized(Extent(1, 1)) == row_of([0])
 }
 
 test "one side can shrink while the other grows" {
@@ -104,7 +104,7 @@ type Levels = List<u16> where it.size > 0
 type Few = Int where 1 <= it <= 20
 
 test "stretching stays within the artist's grays" (levels: Levels, width: Few, height: Few) {
-  mask = strip(levels)
+  mask = row_of(levels)
   expect mask.resized(mask.extent) == mask
   for level in mask.resized(Extent(width, height)).levels() {
     expect levels.any(other => other <= level) and levels.any(other => other >= level)
@@ -112,22 +112,22 @@ test "stretching stays within the artist's grays" (levels: Levels, width: Few, h
 }
 
 test "rebalancing spreads out grays that were bunched together" {
-  expect strip([3, 0, 60_000, 1]).rebalanced() == strip([40_960, 8192, 57_344, 24_576])
-  expect strip([9, 9, 9]).rebalanced() == strip([32_768, 32_768, 32_768])
-  expect strip([65_535]).rebalanced() == strip([32_768])
+  expect row_of([3, 0, 60_000, 1]).rebalanced() == row_of([40_960, 8192, 57_344, 24_576])
+  expect row_of([9, 9, 9]).rebalanced() == row_of([32_768, 32_768, 32_768])
+  expect row_of([65_535]).rebalanced() == row_of([32_768])
 }
 
 test "a tie breaker orders flat tones, and nothing else" (pairs: List<(Few, Few)>) {
   if pairs.is_empty() { return }
-  tones = strip(pairs.map(pair => u16(pair.0 * 3000)))
-  levels = tones.rebalanced_by(strip(pairs.map(pair => u16(pair.1 * 3000)))).levels()
+  tones = row_of(pairs.map(pair => u16(pair.0 * 3000)))
+  levels = tones.rebalanced_by(row_of(pairs.map(pair => u16(pair.1 * 3000)))).levels()
   for i in 0..pairs.size {
     for j in 0..pairs.size { expect (levels[i] < levels[j]) == (pairs[i] < pairs[j]) }
   }
 }
 
 test "a flat tie breaker makes no difference" (levels: Levels, flat: u16) {
-  expect strip(levels).rebalanced_by(strip(levels.map(_ => flat))) == strip(levels).rebalanced()
+  expect row_of(levels).rebalanced_by(row_of(levels.map(_ => flat))) == row_of(levels).rebalanced()
 }
 
 test "counting ranks as sorting does, in any number of parts" (
@@ -150,11 +150,11 @@ test "a flat tone is ranked alike on both sides of the limit for comparing" {
   expect rank_by_counting(tones, grain, 1000) == plain_masks.rebalanced_by(tones, grain)
 }
 
-expect strip([1, 2]).rebalanced_by(strip([1])) fails :different_extents(_, _)
+expect row_of([1, 2]).rebalanced_by(row_of([1])) fails :different_extents(_, _)
 
 test "the pace is off by at most half of the largest tie" (levels: Levels, front: u16) {
   largest_tie = levels.map(level => levels.count(other => other == level)).max() else 0
-  changed = strip(levels).rebalanced().levels().count(level => level < front)
+  changed = row_of(levels).rebalanced().levels().count(level => level < front)
   expect (changed * 65_536 - levels.size * front).abs() <= largest_tie * 32_768
 }
 

@@ -15,7 +15,7 @@ pub fn Mask.paper(extent: Extent, seed: Int = 0) -> Mask {
 const blotches_across = 7.0
 
 // A tile is shaded as four patches of this side, with two rows of a patch in each vector.
-const patch = side / 2
+const patch_side = tile_side / 2
 
 type Lanes = [F32; 16]
 
@@ -53,20 +53,20 @@ simd fn Paper.shade(self, left: Size, top: Size, edit tile: Tile) {
   simd512.enable()
 
   // These start at half of their size, so that every layer can double them.
-  var xs = [F32(0); side], ys = [F32(0); side]
-  for k in 0..side {
-    xs[k] = (@origin.x + F32((F64(left) + centers[k]) * @scale)) * 0.5
+  var xs = [F32(0); tile_side], ys = [F32(0); tile_side]
+  for k in 0..tile_side {
+    xs[k] = (@origin.x + F32((F64(left) + pixel_centers[k]) * @scale)) * 0.5
   }
 
-  for k in 0..side {
-    ys[k] = (@origin.y + F32((F64(top) + centers[k]) * @scale)) * 0.5
+  for k in 0..tile_side {
+    ys[k] = (@origin.y + F32((F64(top) + pixel_centers[k]) * @scale)) * 0.5
   }
 
   var points = [Points {}; 16], weight = F32(1), total_weight = F32(0)
   for vector in 0..16 {
     (x, y) = first_pixel(vector)
-    for k in 0..16 { points[vector].across[k] = xs[x + k % patch] }
-    for k in 0..16 { points[vector].down[k] = ys[y + k / patch] }
+    for k in 0..16 { points[vector].across[k] = xs[x + k % patch_side] }
+    for k in 0..16 { points[vector].down[k] = ys[y + k / patch_side] }
   }
 
   for layer in @layers {
@@ -82,14 +82,14 @@ simd fn Paper.shade(self, left: Size, top: Size, edit tile: Tile) {
       levels[k] = u16((points[vector].sums[k] / total_weight * 65_536.0).to_int_clamped(0, white))
     }
 
-    for k in 0..patch { tile[y][x + k] = levels[k] }
-    for k in 0..patch { tile[y + 1][x + k] = levels[patch + k] }
+    for k in 0..patch_side { tile[y][x + k] = levels[k] }
+    for k in 0..patch_side { tile[y + 1][x + k] = levels[patch_side + k] }
   }
 }
 
 // Where one of a tile's 16 vectors starts.
 inline fn first_pixel(vector: Size) -> (Size, Size) {
-  (vector / 4 % 2 * patch, vector / 8 * patch + vector % 4 * 2)
+  (vector / 4 % 2 * patch_side, vector / 8 * patch_side + vector % 4 * 2)
 }
 
 // Some pixels' places in the latest layer, and their noise so far.
@@ -123,20 +123,20 @@ inline fn add_layer(
 
   var cells = lattice.cells_under(left, top)
   for first in 0..16 by 4 {
-    if first > 0 and lattice.square == patch {
+    if first > 0 and lattice.square == patch_side {
       (x, y) = first_pixel(first)
       cells = lattice.cells_under(left + x, top + y)
     }
 
     // Each step waits for the last, so four vectors go side by side.
     var spots = [Spots {}; 4]
-    for pair in 0..4 {
-      spots[pair] = cells.find(points[first + pair].across, points[first + pair].down)
+    for vector in 0..4 {
+      spots[vector] = cells.find(points[first + vector].across, points[first + vector].down)
     }
 
-    for pair in 0..4 {
-      shades = cells.noise(spots[pair])
-      for k in 0..16 { points[first + pair].sums[k] += weight * shades[k] }
+    for vector in 0..4 {
+      shades = cells.noise(spots[vector])
+      for k in 0..16 { points[first + vector].sums[k] += weight * shades[k] }
     }
   }
 }

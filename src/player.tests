@@ -241,15 +241,15 @@ test "the place follows a reversal, and a new scene forgets those after it" {
 }
 
 // In the tests below, each scene is four pixels of one letter, and each edge is hard.
-const strip = Extent { width: 4, height: 1 }
+const four_pixels = Extent { width: 4, height: 1 }
 const hard = Style { softness: 0.0 }
 
 fn lettered(letter: u8) -> Picture {
-  Picture.filled(strip, Color { red: letter, green: 0, blue: 0 })
+  Picture.filled(four_pixels, Color { red: letter, green: 0, blue: 0 })
 }
 
-fn left_first() -> Mask { Mask.of_gray16(strip, [8192, 24_576, 40_960, 57_344]) }
-fn right_first() -> Mask { Mask.of_gray16(strip, [57_344, 40_960, 24_576, 8192]) }
+fn left_first() -> Mask { Mask.of_gray16(four_pixels, [8192, 24_576, 40_960, 57_344]) }
+fn right_first() -> Mask { Mask.of_gray16(four_pixels, [57_344, 40_960, 24_576, 8192]) }
 
 fn Player.letters(self) -> Text {
   @frame.rgba().chunks(4).map(pixel => "{Char(pixel[0])}").join("")

@@ -44,7 +44,8 @@ proof fn counts_add_up(levels: [u16], counts: [Size], limit: Size) {
   if limit > 0 { counts_add_up(levels, counts, limit - 1) }
 }
 
-// The same, from the counts of some of the picture's pixels, and how many others come before them.
+// Returns the new level for each old one, given how many pixels have each. Those may be only some
+// of the picture's `area`, in which case `before` others rank ahead of them all.
 fn even_out(counts: [Size], before: Size, area: Size) -> List<u16> {
   require counts.size == 65_536, area > 0
   claim result.size == 65_536

@@ -188,7 +188,7 @@ fn bounds_of(ends: Tables, size: Size, levels: ProofOnly<List<u16>>) -> List<Int
 
   var bounds = List.filled(65_537, 0)
   for part, part_ends in ends {
-    invariant are_bounds(bounds, levels[..edge_of(levels, part, size)])
+    invariant are_bounds(bounds, levels[..part_start(levels, part, size)])
 
     for level in 0..65_536 { bounds[level + 1] += part_ends[level] }
   }
@@ -264,7 +264,7 @@ inline fn gather(
 
   var at: Size = 0
   for part, part_ends in ends {
-    spec done = edge_of(levels, part, size)
+    spec done = part_start(levels, part, size)
 
     invariant at <= tied.size and tied[..at] == ties_of(levels[..done], tie_breakers[..done], level)
 
@@ -280,7 +280,7 @@ inline fn gather(
       )
     }
 
-    proof ties_join(levels, tie_breakers, level, done, edge_of(levels, part + 1, size))
+    proof ties_join(levels, tie_breakers, level, done, part_start(levels, part + 1, size))
     tied[at..at + members.size].copy_from(members)
     at += members.size
   }
@@ -295,7 +295,7 @@ fn turn_to_places(edit ends: Tables, bounds: [Int], size: Size, levels: ProofOnl
   proved require size > 0, are_ends(ends, levels, size), are_bounds(bounds, levels)
   claim ends.size == old ends.size
   claim every part in 0..ends.size {
-    are_places(ends[part], levels, edge_of(levels, part, size), 0)
+    are_places(ends[part], levels, part_start(levels, part, size), 0)
   }
 
   for level in reverse 0..65_536 {
@@ -304,7 +304,7 @@ fn turn_to_places(edit ends: Tables, bounds: [Int], size: Size, levels: ProofOnl
 
     var place = bounds[level]
     for part, edit part_ends in ends {
-      invariant place == next_place(levels, edge_of(levels, part, size), level)
+      invariant place == next_place(levels, part_start(levels, part, size), level)
       invariant every other in 0..ends.size {
         is_turned(ends[other], levels, other, size, if other < part { level } else { level + 1 })
       }
@@ -325,7 +325,7 @@ fn collect_parts(levels: [u16], ranks: [u16], size: Size, edit places: Tables, e
   require grays.size == levels.size, size > 0
   proved require ranks.size == levels.size, places.size == levels.size.ceil_div(size)
   proved require every part in 0..places.size {
-    are_places(places[part], levels, edge_of(levels, part, size), 0)
+    are_places(places[part], levels, part_start(levels, part, size), 0)
   }
 
   claim every at in 0..levels.size { grays[at] == ranks[place_of(levels, at)] }
@@ -340,11 +340,11 @@ fn collect_parts(levels: [u16], ranks: [u16], size: Size, edit places: Tables, e
       edit grays.chunk_up_to(part, size),
     )
 
-    spec first = edge_of(levels, part, size)
-    prove every at in first..edge_of(levels, part + 1, size) {
+    spec first = part_start(levels, part, size)
+    prove every at in first..part_start(levels, part + 1, size) {
       grays[at] == ranks[place_of(levels, at)]
     } by {
-      place_in_part(levels, first, edge_of(levels, part + 1, size), at)
+      place_in_part(levels, first, part_start(levels, part + 1, size), at)
     }
   })
 }

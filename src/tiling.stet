@@ -3,12 +3,12 @@
 part of mask
 
 // Paper and ink are made in square tiles of this side.
-const side = 16
+const tile_side = 16
 
-type Tile = [[u16; side]; side]
+type Tile = [[u16; tile_side]; tile_side]
 
 // The center of each of a tile's rows or columns.
-const centers: [F64; side] = [
+const pixel_centers: [F64; tile_side] = [
   0.5, 1.5, 2.5, 3.5, 4.5, 5.5, 6.5, 7.5, 8.5, 9.5, 10.5, 11.5, 12.5, 13.5, 14.5, 15.5,
 ]
 
@@ -17,7 +17,7 @@ fn in_bands(extent: Extent, fill: pure fn(Size, edit [u16])) -> List<u16> {
   claim result.size == extent.area()
 
   // Paper needs every band to start on a row of tiles.
-  rows = 16_384.ceil_div(extent.width).round_up(side)
+  rows = 16_384.ceil_div(extent.width).round_up(tile_side)
   var grays = List.filled(extent.area(), u16(0))
   grays.parallel_chunks(
     rows * extent.width,
@@ -31,15 +31,15 @@ fn in_tiles(extent: Extent, fill: pure fn(Size, Size, edit Tile)) -> List<u16> {
   claim result.size == extent.area()
 
   in_bands(extent, (top, edit band) => {
-    var tile = [[u16(0); side]; side]
+    var tile = [[u16(0); tile_side]; tile_side]
     rows = band.size / extent.width
-    for y in 0..rows by side {
-      for x in 0..extent.width by side {
+    for y in 0..rows by tile_side {
+      for x in 0..extent.width by tile_side {
         fill(x, top + y, edit tile)
-        for row in 0..min(side, rows - y) {
+        for row in 0..min(tile_side, rows - y) {
           at = (y + row) * extent.width + x
-          if x + side <= extent.width {
-            band[at..at + side].copy_from(tile[row])
+          if x + tile_side <= extent.width {
+            band[at..at + tile_side].copy_from(tile[row])
           } else {
             band[at..at + extent.width - x].copy_from(tile[row][..extent.width - x])
           }

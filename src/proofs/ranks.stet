@@ -23,7 +23,7 @@ proof fn sorted_place_is_a_count(pixels: [Ranked], place: Int, limit: Int) {
 }
 
 // Where a part of the picture begins.
-spec fn edge_of(levels: [u16], part: Int, size: Int) -> Int {
+spec fn part_start(levels: [u16], part: Int, size: Int) -> Int {
   claim 0 <= result <= levels.size
 
   (part * size).clamp(0, levels.size)
@@ -32,7 +32,7 @@ spec fn edge_of(levels: [u16], part: Int, size: Int) -> Int {
 spec fn part_of(levels: [u16], part: Int, size: Int) -> [u16] {
   require size > 0
 
-  levels[edge_of(levels, part, size)..edge_of(levels, part + 1, size)]
+  levels[part_start(levels, part, size)..part_start(levels, part + 1, size)]
 }
 
 // A pixel's place, if all were put in order of level and those of one level kept their order.
@@ -107,7 +107,7 @@ spec fn is_turned(table: [Size], levels: [u16], part: Int, size: Int, from_level
 
   require size > 0, 0 <= from_level <= 65_536
 
-  are_places(table, levels, edge_of(levels, part, size), from_level)
+  are_places(table, levels, part_start(levels, part, size), from_level)
     and every level in 0..from_level {
       table[level] == darker_than(part_of(levels, part, size), level + 1)
     }
