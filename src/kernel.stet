@@ -26,8 +26,9 @@ expect batch_size <= 1 << 16
 const strip_bytes = strip * 4
 const block_bytes = block_size * 4
 
-// If `out` already has this transition's frame for the front `shown`, then the strips that are on
-// the same side of the edge in both frames aren't touched. That saves most of the memory traffic.
+// Draws a frame on the caller's thread. No running code passes `shown`. It's here for the proof
+// that `draw_in_parallel` is the same as this, which has to cover a redraw as well as a whole
+// frame.
 pub fn draw(edge: Edge, sources: Sources, edit out: [u8], shown: Front? = none) {
   require out.size == sources.from.size
   proved require sources.is_outlined()
@@ -53,7 +54,10 @@ pub fn draw(edge: Edge, sources: Sources, edit out: [u8], shown: Front? = none) 
   }
 }
 
-// The same, on all cores. Starting their threads allocates.
+// Draws a frame on all cores. Starting their threads allocates.
+//
+// If `out` already has this transition's frame for the front `shown`, then the strips that are on
+// the same side of the edge in both frames aren't touched. That saves most of the memory traffic.
 pub fn draw_in_parallel(edge: Edge, sources: Sources, edit out: [u8], shown: Front?) {
   require out.size == sources.from.size
   proved require sources.is_outlined()
@@ -308,6 +312,9 @@ simd fn blend(ramp: Ramp, starts: [u16], sources: Sources, edit out: [u8]) {
 
   // Covers take long to work out, so each strip's are begun while the one before it is blended.
   var covers = ramp.covers(levels, starts[0])
+
+  // These loops differ in one call, so that the tint is tested once and not for every strip. That's
+  // for speed: a single loop runs about 1% more instructions with AVX2.
   if ramp.strength == 0 {
     for i in 0..starts.size - lookahead {
       invariant every k in 0..strip { covers[k] == plain.cover(ramp.edge, levels[starts[i] + k]) }
