@@ -1,17 +1,13 @@
-// The band in which the old scene turns into the new one. It travels from black to white through a
-// mask's levels, and its place and look are all that's needed to draw one moment.
+// The look of the edge, which is the band in which the old scene turns into the new one. It travels
+// from black to white through a mask's levels.
 
 pub module
 
+import ./edge_numbers { Edge, Front }
 import ./mask { white }
 import ./picture { Color }
 
 pub type Fraction = F64 where 0.0 <= it <= 1.0
-
-// A part of a pixel, in 256ths.
-pub type Share = Int where 0 <= it <= 256
-pub type Front = Int where 0 <= it <= 2 * white
-pub type Width = Int where 1 <= it <= white
 
 pub data Tint { color: Color, strength: Fraction = 1.0 }
 
@@ -22,14 +18,6 @@ pub data Style {
   // A color that pixels pass through as they change, such as wet ink or a glow. A hard edge has no
   // room for it.
   tint: Tint? = none,
-}
-
-pub data Edge {
-  // Pixels darker than this have begun to change, and those `width` levels darker have finished.
-  front: Front,
-  width: Width,
-  tint: Color,
-  strength: Share,
 }
 
 // The front goes past white by the edge's width, so that even white pixels finish.

@@ -6,7 +6,7 @@ part blending, proofs/lanes, proofs/strips
 import masks { clear_first_set_bit, first_set_bit }
 import parallel
 import cpu/simd512
-import ./edge { Edge, Front, Share, Width }
+import ./edge_numbers { Edge, Front, Share, Width }
 import ./mask { white }
 import ./outline { Block, block_size, strip }
 import ./plain

@@ -16,7 +16,7 @@ import ./picture { Extent, Problem, Side }
 
 // The level of the pixels that change last. Masks have 16 bits, since with 8 a sweep across a wide
 // screen would move in visible bands.
-pub const white = 65_535
+internal const white = 65_535
 
 // Darker pixels change first. Copies of a Mask share their levels.
 pub type Mask { pub readonly extent: Extent, grays: Frozen<List<u16>>, blocks: Frozen<List<Block>> }

@@ -1,7 +1,7 @@
 // The plain version, which defines what every frame looks like, one byte at a time. The package
 // doesn't draw with it, and it must share no arithmetic with the SIMD code that it checks.
 
-import ./edge { Edge, Share }
+import ./edge_numbers { Edge, Share }
 import ./mask { white }
 
 // How much of a pixel comes from each of its three sources.

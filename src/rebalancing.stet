@@ -19,7 +19,7 @@ spec fn fair_level(levels: [Int], level: Int) -> Int {
 
 spec fn darker_than(levels: [Int], limit: Int) -> Int { levels.count(level => level < limit) }
 
-pub proof fn rebalancing_keeps_order(mask: Mask, dark: Size, light: Size) {
+internal proof fn rebalancing_keeps_order(mask: Mask, dark: Size, light: Size) {
   require dark < mask.levels().size, light < mask.levels().size
   require mask.levels()[dark] <= mask.levels()[light]
   claim mask.rebalanced().levels()[dark] <= mask.rebalanced().levels()[light]

@@ -25,7 +25,12 @@ pub fn Mask.rebalanced_by(self, tie_breaker: Mask) -> Mask fails Problem {
 }
 
 // A tie breaker never puts a lighter pixel before a darker one. It only orders those of one gray.
-pub proof fn breaking_ties_keeps_order(mask: Mask, tie_breaker: Mask, first: Size, second: Size) {
+internal proof fn breaking_ties_keeps_order(
+  mask: Mask,
+  tie_breaker: Mask,
+  first: Size,
+  second: Size,
+) {
   spec levels = mask.levels()
   spec ties = tie_breaker.levels()
 

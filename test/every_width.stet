@@ -1,7 +1,7 @@
 // The kernel divides by the edge's width with a reciprocal. This compares it with the plain version
 // for every width that there is, on both sides of each step up in the quotient.
 
-import ../src/edge { Edge }
+import ../src/edge_numbers { Edge }
 import ../src/kernel
 import ../src/outline
 import ../src/picture { Color }

@@ -3,7 +3,7 @@
 
 import random
 import transitions { Color, Extent, Mask, Picture, Player, Style, Tint }
-import ../src/edge { Edge }
+import ../src/edge_numbers { Edge }
 import ../src/plain
 
 const screen = Extent { width: 1921, height: 1080 }

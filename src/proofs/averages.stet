@@ -11,7 +11,7 @@ proof fn nothing_between(values: [Int], index: Int, count: Int, from: Int, to: I
 }
 
 // A shrunk pixel is never darker or lighter than all of the old ones that it covers.
-pub proof fn shrinking_stays_within_the_grays(
+internal proof fn shrinking_stays_within_the_grays(
   mask: Mask,
   extent: Extent,
   at: Size,
@@ -109,7 +109,7 @@ proof fn partly_weighed_between(
 
 // Every pixel counts equally, so a mask's average gray moves by at most half a level. Both sides
 // are multiplied by the two areas.
-pub proof fn shrinking_keeps_the_average_gray(mask: Mask, extent: Extent) {
+internal proof fn shrinking_keeps_the_average_gray(mask: Mask, extent: Extent) {
   require only_shrinks(mask.extent, extent)
 
   spec (old_area, new_area) = (mask.extent.width * mask.extent.height, extent.width * extent.height)

@@ -4,12 +4,12 @@ part of mask
 
 // True if the share of these levels that's below `front` is that share of the range from black to
 // white, give or take half of `slack` pixels.
-pub spec fn is_on_pace(levels: [u16], front: Int, slack: Int) -> Bool {
+internal spec fn is_on_pace(levels: [u16], front: Int, slack: Int) -> Bool {
   (darker_than(levels, front) * 65_536 - levels.size * front).abs() <= slack * 32_768
 }
 
 // The pace is off by at most half of the largest area of one gray.
-pub proof fn rebalancing_evens_the_pace(mask: Mask, front: Int, largest_tie: Size) {
+internal proof fn rebalancing_evens_the_pace(mask: Mask, front: Int, largest_tie: Size) {
   require 0 <= front <= 65_536
   require every level in mask.levels() { same_as(mask.levels(), level) <= largest_tie }
   claim is_on_pace(mask.rebalanced().levels(), front, largest_tie)
@@ -19,7 +19,7 @@ pub proof fn rebalancing_evens_the_pace(mask: Mask, front: Int, largest_tie: Siz
 
 // With a tie breaker, the pace is off by at most half of the largest area that's tied in both
 // masks.
-pub proof fn breaking_ties_evens_the_pace(
+internal proof fn breaking_ties_evens_the_pace(
   mask: Mask,
   tie_breaker: Mask,
   front: Int,
