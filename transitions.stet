@@ -1,4 +1,8 @@
 // Wipes, irises and ink-bleed dissolves between illustrated scenes, made from gray masks.
+//
+// Make a Picture for each scene and a Mask for each kind of change, and give them to a Player.
+// Import every name from this module. The modules in src/ can't be imported, even those that
+// `stet doc` shows with an import line.
 
 pub module
 
@@ -9,9 +13,6 @@ import ./src/picture
 import ./src/player
 import ./src/transition
 
-// A wrapper for Python can only pass on plain data that's declared in a `pub module`, even if it
-// has an alias here. So those modules say that too, though only this one can be imported. Moving a
-// type to another module would make a game that saves it run `stet accept` again.
 pub type Picture = picture.Picture
 pub type Extent = picture.Extent
 pub type Side = picture.Side

@@ -1,16 +1,19 @@
 // The look of the edge, which is the band in which the old scene turns into the new one. It travels
 // from black to white through a mask's levels.
 
-pub module
+pub module  // Wrappers for other languages need this. See AGENTS.md.
 
 import ./edge_numbers { Edge, Front }
 import ./mask { white }
 import ./picture { Color }
 
+// A part of a whole, such as a transition's progress or an edge's softness.
 pub type Fraction = F64 where 0.0 <= it <= 1.0
 
+// A color for the edge. At full strength, a pixel that's halfway changed is exactly that color.
 pub data Tint { color: Color, strength: Fraction = 1.0 }
 
+// How a transition's edge looks.
 pub data Style {
   // How much of the range from black to white is changing at once. 0.0 is a hard edge.
   softness: Fraction = 0.1,

@@ -1,12 +1,13 @@
 // The transitions that a reader has come through, and their place among them.
 
-pub module
+pub module  // Wrappers for other languages need this. See AGENTS.md.
 
 import ./step { Step }
 
+// A length of time, which can't be negative.
 pub type Span = Duration where it >= 0s
 
-// How many transitions to keep.
+// How many transitions a player keeps.
 pub type Limit = Int where it >= 1
 
 internal type History {

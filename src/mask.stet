@@ -1,6 +1,6 @@
 // Gray masks, which say in what order the pixels of a scene change.
 
-pub module
+pub module  // Wrappers for other languages need this. See AGENTS.md.
 
 part ink, lattice, paper, shapes, tiling
 part combining, rebalancing, resizing, shrinking, stretching, ties
@@ -18,7 +18,8 @@ import ./picture { Extent, Problem, Side }
 // screen would move in visible bands.
 internal const white = 65_535
 
-// Darker pixels change first. Copies of a Mask share their levels.
+// A gray picture that says in what order a scene's pixels change, from the darkest to the lightest.
+// Copies of a Mask share their levels.
 pub type Mask { pub readonly extent: Extent, grays: Frozen<List<u16>>, blocks: Frozen<List<Block>> }
   where grays.value.size == extent.area()
     and blocks.value.size == extent.area().ceil_div(block_size)
@@ -26,7 +27,7 @@ pub type Mask { pub readonly extent: Extent, grays: Frozen<List<u16>>, blocks: F
 
 pub Mask is Equal
 
-// Takes a byte for each pixel, in rows from the top left.
+// An artist's mask, from a byte for each pixel, in rows from the top left.
 pub fn Mask.of_gray8(extent: Extent, grays: [u8]) -> Mask fails Problem {
   claim succeeds == (grays.size == extent.width * extent.height)
   claim if succeeds {
@@ -36,6 +37,7 @@ pub fn Mask.of_gray8(extent: Extent, grays: [u8]) -> Mask fails Problem {
   Mask.of_gray16(extent, grays.map(gray => u16(gray) * 257))
 }
 
+// An artist's mask, from a 16-bit level for each pixel, in rows from the top left.
 pub fn Mask.of_gray16(extent: Extent, take grays: List<u16>) -> Mask fails Problem {
   claim succeeds == (old grays.size == extent.width * extent.height)
   claim if succeeds { result.extent == extent and result.levels() == old grays }

@@ -1,8 +1,9 @@
 // Pictures, their sizes, and what can be wrong with either.
 
-pub module
+pub module  // Wrappers for other languages need this. See AGENTS.md.
 
-// With this limit, the bytes of any picture can be counted in a list's size, which is at most 2^48.
+// A width or a height, in pixels. With this limit, the bytes of any picture can be counted in a
+// list's size, which is at most 2^48.
 pub type Side = Int where 1 <= it <= 1 << 23
 
 // The size of a picture or a mask, in pixels.
@@ -12,6 +13,7 @@ Extent is Shown {
   fn text(self) -> Text { "{@width}x{@height}" }
 }
 
+// Why a call was refused.
 pub type Problem =
   | impossible_extent(width: Int, height: Int)
   | wrong_length(expected: Int, found: Int)
@@ -33,14 +35,17 @@ pub fn Extent.new(width: Int, height: Int) -> Extent fails Problem {
   Extent { width, height }
 }
 
+// The number of pixels.
 pub fn Extent.area(self) -> Size { @width * @height }
 
 internal fn Extent.check_same(self, other: Extent) fails Problem {
   if other != self { fail :different_extents(self, other) }
 }
 
+// An opaque color.
 pub data Color { red: u8, green: u8, blue: u8 }
 
+// The four bytes of a pixel of this color.
 pub fn Color.rgba(self) -> [u8; 4] { [@red, @green, @blue, 255] }
 
 // A scene or a frame. Copies of a Picture share their pixels, so it's cheap to keep and pass on.
@@ -64,6 +69,7 @@ pub fn Picture.filled(extent: Extent, color: Color) -> Picture {
   Picture { extent, bytes: Frozen.of(List.filled_by(extent.area() * 4, at => pixel[at % 4])) }
 }
 
+// The four bytes of each pixel (red, green, blue and alpha), in rows from the top left.
 pub fn Picture.rgba(self) -> [u8] { @bytes.value }
 
 internal inline fn Picture.painted(extent: Extent, brush: pure fn(edit [u8])) -> Picture {

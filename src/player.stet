@@ -14,7 +14,8 @@ import ./trip { Trip }
 // The longest Duration, which outlasts any transition.
 const eternity = Duration.from_ms(Int.max_value())
 
-// It reads no clock. The caller says how much time has passed, and then shows `frame`.
+// Plays one scene change after another, and remembers them so that the reader can roll back. It
+// reads no clock. The caller says how much time has passed, and then shows `frame`.
 pub type Player {
   // The picture on screen.
   pub readonly frame: Picture,
@@ -90,7 +91,7 @@ fn Canvas.give_up_screen(edit self) {
   if self is :on_screen { self = :missing }
 }
 
-// Beyond `limit` transitions, the oldest is forgotten.
+// Starts at rest on this scene, and will remember the last `limit` transitions.
 pub fn Player.new(take scene: Picture, limit: Limit = 1) -> Player {
   claim result.frame == old scene and not result.is_playing()
   claim result.place() == 0 and result.steps_back() == 0 and result.steps_forward() == 0
@@ -99,6 +100,7 @@ pub fn Player.new(take scene: Picture, limit: Limit = 1) -> Player {
   Player { frame: scene, history: History(limit) }
 }
 
+// True while a transition is under way, in either direction.
 pub fn Player.is_playing(self) -> Bool { @trip is some(trip) and trip.is_moving }
 
 // The scene that's on screen, or will be when the transition ends.
@@ -108,11 +110,14 @@ pub fn Player.scene(self) -> Picture {
   if @trip is some(trip) { trip.goal() } else { @frame }
 }
 
-// The number of that scene. The first is 0, and forgetting scenes renumbers nothing.
+// The number of the scene that the reader is on or heading for. The first is 0, and forgetting
+// scenes renumbers nothing.
 pub fn Player.place(self) -> Int { @history.place }
 
-// How many scenes are remembered before the place, and after it.
+// How many scenes the reader can go back.
 pub fn Player.steps_back(self) -> Size { @history.steps_back }
+
+// How many scenes the reader can go forward again, after rolling back.
 pub fn Player.steps_forward(self) -> Size { @history.steps_forward() }
 
 // How many transitions it keeps, counting both ways from the place.

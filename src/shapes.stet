@@ -4,9 +4,12 @@ part of mask
 
 // The way that a change travels: 0 is to the right, 90 is down, 180 is left and 270 is up.
 pub type Degrees = F64 where it.is_finite()
+
+// A number of slats, or of drops of ink.
 pub type Count = Int where it >= 1
 
-// Much further out than this, a float couldn't tell one pixel's distance from the next one's.
+// A pixel's column or row, which may be outside the picture. Much further out than this, a float
+// couldn't tell one pixel's distance from the next one's.
 pub type Coordinate = Int where -(1 << 32) <= it <= 1 << 32
 
 // A straight wipe from one side or corner to the other.

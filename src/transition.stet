@@ -8,6 +8,8 @@ import ./mask { Mask }
 import ./picture { Picture, Problem }
 import ./plain
 
+// A change from one scene to another, with no time of its own. Use one to scrub, or to apply your
+// own easing. A Player makes its own.
 pub type Transition {
   pub readonly from: Picture,
   pub readonly to: Picture,
@@ -15,6 +17,8 @@ pub type Transition {
   pub readonly style: Style,
 } where to.extent == from.extent and mask.extent == from.extent
 
+// Sets up a change from one scene to another, in the mask's order. It fails unless all three are
+// the same size.
 pub fn Transition.new(
   take from: Picture,
   take to: Picture,
@@ -47,7 +51,7 @@ pub spec fn Transition.is_frame(self, progress: Fraction, rgba: [u8]) -> Bool {
     and plain.is_frame(@style.edge_at(progress), @mask.levels(), @from.rgba(), @to.rgba(), rgba)
 }
 
-// Returns the old scene at 0.0, and the new one at 1.0.
+// Returns the picture for a moment, from the old scene at 0.0 to the new one at 1.0.
 pub fn Transition.frame(self, progress: Fraction) -> Picture {
   claim if progress == 0.0 { result == @from }
   claim if progress == 1.0 { result == @to }
@@ -77,7 +81,8 @@ internal fn Transition.update(self, edit frame: Picture, shown: Fraction, progre
   frame.paint((edit rgba) => kernel.draw_in_parallel(edge, @sources(), edit rgba, shown_front))
 }
 
-// Writes a frame into the caller's own RGBA buffer, without allocating.
+// Writes a frame into the caller's own RGBA buffer, without allocating. A buffer of the wrong
+// length is refused, and left as it was.
 pub fn Transition.draw(self, progress: Fraction, edit rgba: [u8]) fails Problem {
   claim succeeds == (rgba.size == @from.extent.area() * 4)
   claim if succeeds { @is_frame(progress, rgba) } else { rgba == old rgba }
