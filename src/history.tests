@@ -6,7 +6,7 @@ import ./edge { Style }
 import ./mask { Mask }
 import ./picture { Extent, Picture }
 import ./player { Player }
-import ./samples { plain_frame, scene, speckles }
+import ./samples { expected_frame, scene, speckles }
 import ./transition { Transition }
 
 // Each row is one of the kernel's strips, so that a sweep downward leaves most of them alone.
@@ -95,7 +95,7 @@ fn Model.wait(edit self, seconds: Seconds) {
   leg = min(latest.seconds / look.seconds, last_leg)
   transition = Transition(latest.stops[leg], latest.stops[leg + 1], look.mask, look.style)
   progress = F64(latest.seconds - leg * look.seconds) / F64(look.seconds)
-  @screen = Picture.of_rgba(extent, plain_frame(transition, progress))
+  @screen = expected_frame(transition, progress)
 }
 
 fn Model.skip(edit self) {

@@ -1,6 +1,5 @@
-import crc
 import ./plain_masks
-import ./samples { refusal }
+import /test/support/checks { checksum, refusal }
 
 test "an 8-bit mask keeps its black and its white" {
   expect Mask.of_gray8(Extent(3, 1), [0, 1, 255]).levels() == [0, 257, 65_535]
@@ -193,11 +192,9 @@ test "a seed's levels are the ones that it has always had" {
     == [4096, 12_288, 45_056, 61_440, 20_480, 53_248, 36_864, 28_672]
 }
 
-fn Mask.checksum(self) -> u32 { crc.crc32(0, @levels().flat_map(level => level.le_bytes())) }
+fn paper_pattern(seed: Int) -> u32 { checksum(Mask.paper(postcard, seed)) }
 
-fn paper_pattern(seed: Int) -> u32 { Mask.paper(postcard, seed).checksum() }
-
-fn ink_pattern(seed: Int, drops: Count) -> u32 { Mask.ink(postcard, seed, drops).checksum() }
+fn ink_pattern(seed: Int, drops: Count) -> u32 { checksum(Mask.ink(postcard, seed, drops)) }
 
 test paper_pattern {
   1               => 0xdf9e_fcef
@@ -218,6 +215,6 @@ test ink_pattern {
 }
 
 test "the default seed and number of drops keep their patterns too" {
-  expect Mask.paper(postcard).checksum() == 0xfe2a_a837
-  expect Mask.ink(postcard).checksum() == 0xcf89_6442
+  expect checksum(Mask.paper(postcard)) == 0xfe2a_a837
+  expect checksum(Mask.ink(postcard)) == 0xcf89_6442
 }

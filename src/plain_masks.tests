@@ -1,14 +1,8 @@
 import ./mask { Coordinate, Count, Degrees, Mask }
+import ./samples { speckles }
 
 type Short = Int where 1 <= it <= 80
 type Drops = Int where 1 <= it <= 40
-
-// Its levels are any of `tones` neighboring grays, so that few tones make many ties.
-fn speckled(extent: Extent, seed: Int, tones: Int = 65_536) -> Mask {
-  var rng = random.new(seed)
-  darkest = [0, 65_536 - tones][rng.below(2)]
-  Mask.of_gray16(extent, List.filled_by(extent.area(), _ => u16(darkest + rng.below(tones))))
-}
 
 test "blinds match" (width: Short, height: Short, slats: Count, degrees: Degrees) {
   extent = Extent(width, height)
@@ -36,19 +30,19 @@ test "long, thin masks match" {
 }
 
 test "mixing matches" (width: Short, seed: u32, share: Fraction) {
-  a = speckled(Extent(width, 2), seed)
-  b = speckled(Extent(width, 2), Int(seed) + 1)
+  a = speckles(seed, Extent(width, 2))
+  b = speckles(Int(seed) + 1, Extent(width, 2))
   expect a.mixed(b, share).levels() == mixed(a.levels(), b.levels(), share)
 }
 
 test "resizing matches" (from: (Short, Short), to: (Short, Short), seed: u32, is_flat: Bool) {
-  source = speckled(Extent(from.0, from.1), seed, if is_flat { 2 } else { 65_536 })
+  source = speckles(seed, Extent(from.0, from.1), if is_flat { 2 } else { 65_536 })
   extent = Extent(to.0, to.1)
   expect source.resized(extent).levels() == resized(source.levels(), source.extent, extent)
 }
 
 test "resizing matches between all small sizes" {
-  source = speckled(Extent(each(1..=6), each(1..=6)), 1)
+  source = speckles(1, Extent(each(1..=6), each(1..=6)))
   for width in 1..=7 {
     for height in 1..=7 {
       extent = Extent(width, height)
@@ -58,7 +52,7 @@ test "resizing matches between all small sizes" {
 }
 
 test "shrinking keeps a mask's average gray" (a: (Short, Short), b: (Short, Short), seed: u32) {
-  source = speckled(Extent(max(a.0, b.0), max(a.1, b.1)), seed)
+  source = speckles(seed, Extent(max(a.0, b.0), max(a.1, b.1)))
   shrunk = source.resized(Extent(min(a.0, b.0), min(a.1, b.1)))
   (old_area, new_area) = (source.extent.area(), shrunk.extent.area())
   gap = shrunk.levels().sum(level => Int(level)) * old_area
@@ -86,7 +80,7 @@ test "a level is within two of the exact one, and among those that it's made fro
   seed: u32,
   bits: u8,
 ) {
-  source = speckled(Extent(from.0, from.1), seed, 1 << (Int(bits) % 17))
+  source = speckles(seed, Extent(from.0, from.1), 1 << (Int(bits) % 17))
   levels = source.resized(Extent(to.0, to.1)).levels()
   columns = List.filled_by(to.0, x => shares(x, to.0, from.0))
   rows = List.filled_by(to.1, y => shares(y, to.1, from.1))
@@ -108,8 +102,8 @@ test "a level is within two of the exact one, and among those that it's made fro
 }
 
 test "rebalancing matches" (width: Short, height: Short, seed: u32, bits: (u8, u8)) {
-  tones = speckled(Extent(width, height), seed, 1 << (Int(bits.0) % 17))
-  grain = speckled(tones.extent, Int(seed) + 1, 1 << (Int(bits.1) % 17))
+  tones = speckles(seed, Extent(width, height), 1 << (Int(bits.0) % 17))
+  grain = speckles(Int(seed) + 1, tones.extent, 1 << (Int(bits.1) % 17))
   expect tones.rebalanced().levels() == rebalanced_by(tones.levels(), tones.levels())
   expect tones.rebalanced_by(grain).levels() == rebalanced_by(tones.levels(), grain.levels())
 }

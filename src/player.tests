@@ -1,7 +1,8 @@
 import sim
 import ./edge { Tint }
 import ./picture { Color, Extent }
-import ./samples { plain_frame, refusal, scene, small, speckles }
+import ./samples { expected_frame, scene, small, speckles }
+import /test/support/checks { refusal }
 
 const inky = Style { softness: 0.3, tint: Tint { color: Color { red: 20, green: 10, blue: 60 } } }
 
@@ -115,7 +116,7 @@ test "however the reader clicks, nothing jumps and the right scene stays" (click
 
     player.advance(0s)
     if player.trip is some(trip) and trip.is_moving {
-      expect player.frame.rgba() == plain_frame(trip.leg(), trip.progress())
+      expect player.frame == expected_frame(trip.leg(), trip.progress())
     }
 
     if player.canvas is :spare(picture) { expect picture == player.frame }
@@ -169,8 +170,7 @@ test "whatever came before, a transition draws over the right picture" {
   on_screen = player.frame
   player.go_to(scene(3, extent), down, 1s, inky)
   player.advance(250ms)
-  expect player.frame.rgba()
-    == plain_frame(Transition(on_screen, scene(3, extent), down, inky), 0.25)
+  expect player.frame == expected_frame(Transition(on_screen, scene(3, extent), down, inky), 0.25)
 }
 
 test "an endless transition can be skipped either way" {

@@ -2,9 +2,9 @@
 
 import random
 import ./mask { Mask }
-import ./picture { Extent, Picture, Problem }
-import ./plain
+import ./picture { Extent, Picture }
 import ./transition { Transition }
+import /test/support/checks { plain_frame }
 
 // This is four of the kernel's strips, and some pixels left over.
 pub const small = Extent { width: 19, height: 7 }
@@ -14,26 +14,14 @@ pub fn scene(seed: Int, extent: Extent = small) -> Picture {
   Picture.of_rgba(extent, rng.bytes(extent.area() * 4))
 }
 
-pub fn speckles(seed: Int, extent: Extent = small) -> Mask {
+// Its levels are any of `tones` neighboring grays, so that few tones make many ties.
+pub fn speckles(seed: Int, extent: Extent = small, tones: Int = 65_536) -> Mask {
   var rng = random.new(seed)
-  Mask.of_gray8(extent, rng.bytes(extent.area()))
+  darkest = [0, 65_536 - tones][rng.below(2)]
+  Mask.of_gray16(extent, List.filled_by(extent.area(), _ => u16(darkest + rng.below(tones))))
 }
 
-pub fn plain_frame(transition: Transition, progress: F64) -> List<u8> {
-  edge = transition.style.edge_at(progress)
-  var rgba = List.filled(transition.from.rgba().size, u8(0))
-  plain.draw(
-    edge,
-    transition.mask.levels(),
-    transition.from.rgba(),
-    transition.to.rgba(),
-    edit rgba,
-  )
-  rgba
-}
-
-// What a call is refused with, in the words that a game would show.
-pub fn refusal<T>(call: fn() -> T fails Problem) -> Text {
-  _ = call() catch problem { return "{problem}" }
-  "accepted"
+// The plain version's frame for this moment of a transition.
+pub fn expected_frame(transition: Transition, progress: F64) -> Picture {
+  plain_frame(transition.style.edge_at(progress), transition.mask, transition.from, transition.to)
 }

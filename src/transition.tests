@@ -1,5 +1,6 @@
 import ./picture { Color, Extent }
-import ./samples { plain_frame, refusal, scene, small, speckles }
+import ./samples { expected_frame, scene, small, speckles }
+import /test/support/checks { refusal }
 
 fn drawn(transition: Transition, progress: Fraction) -> List<u8> {
   var rgba = List.filled(transition.from.rgba().size, u8(7))
@@ -18,9 +19,9 @@ test "the ends are exactly the two scenes, even under black and white" (style: S
 test "any frame is the plain version's" (style: Style, step: u8, seed: u8) {
   progress = F64(step) / 255.0
   transition = Transition(scene(1), scene(2), speckles(seed), style)
-  expected = plain_frame(transition, progress)
-  expect transition.frame(progress).rgba() == expected
-  expect drawn(transition, progress) == expected
+  expected = expected_frame(transition, progress)
+  expect transition.frame(progress) == expected
+  expect drawn(transition, progress) == expected.rgba()
   expect transition.from == scene(1)
 }
 

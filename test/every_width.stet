@@ -6,11 +6,10 @@ import ../src/kernel
 import ../src/outline
 import ../src/picture { Color }
 import ../src/plain
+import ./support/checks { check }
 
 const pixels = 2 * 256
 const teal = Color { red: 0, green: 131, blue: 255 }
-
-data Differs { width: Int }
 
 fn main() {
   from = List.filled(pixels * 4, u8(0))
@@ -23,7 +22,7 @@ fn main() {
       edge = Edge { front: width, width, tint: teal, strength }
       kernel.draw(edge, kernel.Sources { levels, blocks: outline.of(levels), from, to }, edit fast)
       plain.draw(edge, levels, from, to, edit slow)
-      if fast != slow { fail Differs { width } }
+      check("a width of {width}", fast == slow)
     }
   }
 }

@@ -2,15 +2,10 @@
 // new limit cost more as the history grew, this would run out of time.
 
 import transitions { Color, Extent, Mask, Picture, Player }
+import ./support/checks { check }
 
 const screen = Extent { width: 1920, height: 1080 }
 const limit = 100_000
-
-data Wrong { what: Text }
-
-fn check(holds: Bool, what: Str) {
-  if not holds { fail Wrong { what } }
-}
 
 fn main() {
   scenes = List.filled_by(3, at => Picture.filled(screen, Color { red: u8(at), green: 0, blue: 0 }))
@@ -19,13 +14,13 @@ fn main() {
 
   var player = Player(scenes[0], limit)
   for number in 1..=3 * limit { player.go_to(scenes[number % 3], mask, 1s) }
-  check(player.place() == 300_000 and player.steps_back() == limit, "the place at the end")
+  check("the place at the end", player.place() == 300_000 and player.steps_back() == limit)
 
   var presses = 0
   while player.back() { presses += 1 }
   player.skip()
-  check(presses == limit and player.place() == 200_000, "the place after rolling back")
-  check(player.frame == scenes[2] and not player.is_playing(), "the scene after rolling back")
+  check("the place after rolling back", presses == limit and player.place() == 200_000)
+  check("the scene after rolling back", player.frame == scenes[2] and not player.is_playing())
 
   // Each of these seals has the rest of the history ahead of it.
   while player.forward() {
@@ -33,13 +28,13 @@ fn main() {
     player.skip()
   }
 
-  check(player.place() == 300_000 and player.frame == scenes[0], "the scene after rolling forward")
+  check("the scene after rolling forward", player.place() == 300_000 and player.frame == scenes[0])
 
   // Each of these limits forgets one transition.
   for number in 1..=limit { player.go_to(scenes[number % 3], mask, 1s) }
   for lower in reverse 1..limit {
     player.set_limit(lower)
-    check(player.steps_back() == lower, "the steps under a lower limit")
+    check("the steps under a lower limit", player.steps_back() == lower)
   }
 
   // A reader who rolled back before the limit fell keeps every step ahead, and then each press
@@ -49,8 +44,8 @@ fn main() {
   while player.back() {}
   player.set_limit(5)
   while player.forward() {}
-  check(player.place() == 500_000 and player.steps_back() == 5, "the place after returning")
+  check("the place after returning", player.place() == 500_000 and player.steps_back() == 5)
   player.go_to(scenes[0], mask, 1s)
-  check(player.steps_back() == 5, "the steps after a new scene")
-  check(Clock.monotonic() - start < 5s, "the time that it took")
+  check("the steps after a new scene", player.steps_back() == 5)
+  check("the time that it took", Clock.monotonic() - start < 5s)
 }

@@ -1,19 +1,12 @@
 // An artist who has picked a seed expects the same picture again. These are checksums of one seed's
 // paper and ink on common screens, which must never change.
 
-import crc
 import transitions { Extent, Mask }
-
-data PatternChanged { kind: Text, extent: Extent }
-
-fn check(kind: Str, mask: Mask, expected: u32) {
-  checksum = crc.crc32(0, mask.levels().flat_map(level => level.le_bytes()))
-  if checksum != expected { fail PatternChanged { kind, extent: mask.extent } }
-}
+import ./support/checks { check, checksum }
 
 fn check_screen(extent: Extent, paper: u32, ink: u32) {
-  check("paper", Mask.paper(extent, 7), paper)
-  check("ink", Mask.ink(extent, 7), ink)
+  check("paper at {extent}", checksum(Mask.paper(extent, 7)) == paper)
+  check("ink at {extent}", checksum(Mask.ink(extent, 7)) == ink)
 }
 
 fn main() {

@@ -1,12 +1,11 @@
 // Shrinks masks from the size at which artists paint them, and from the longest side allowed.
 
 import transitions { Extent, Mask }
+import ./support/checks { check }
 
 const white: u16 = 65_535
 const artboard = Extent { width: 3840, height: 2160 }
 const screen = Extent { width: 1280, height: 720 }
-
-data WrongMask { kind: Text, extent: Extent }
 
 fn painted(extent: Extent, level_at: fn(Int, Int) -> u16) -> Mask {
   levels = List.filled_by(extent.area(), at => level_at(at % extent.width, at / extent.width))
@@ -14,7 +13,7 @@ fn painted(extent: Extent, level_at: fn(Int, Int) -> u16) -> Mask {
 }
 
 fn check_flat(kind: Str, mask: Mask, gray: u16) {
-  if mask.levels().any(level => level != gray) { fail WrongMask { kind, extent: mask.extent } }
+  check("{kind} at {mask.extent}", mask.levels().all(level => level == gray))
 }
 
 fn main() {
@@ -23,9 +22,7 @@ fn main() {
   check_flat("hatched rows", painted(artboard, (_, y) => hatch[y % 3]).resized(screen), 43_690)
 
   lines = painted(artboard, (x, _) => if x % 50 == 0 { 0 } else { white }).resized(screen)
-  if lines.levels().count(level => level == 43_690) != 77 * screen.height {
-    fail WrongMask { kind: "pen lines", extent: screen }
-  }
+  check("pen lines", lines.levels().count(level => level == 43_690) == 77 * screen.height)
 
   blank = painted(artboard, (_, _) => white)
   for extent in [Extent(1366, 768), Extent(3839, 2159), Extent(1, 1)] {
