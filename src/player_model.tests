@@ -1,8 +1,9 @@
-// Compares a player with a slow model of rolling back, which keeps the whole story in lists and
+// Compares a player with a slow model, which keeps the whole story in lists and
 // draws each frame afresh with the plain version.
 
 import random
 import ./edge { Style }
+import ./history { Limit }
 import ./mask { Mask }
 import ./picture { Extent, Picture }
 import ./player { Player }
@@ -174,28 +175,39 @@ test "a player agrees with the model" (limit: SmallLimit, actions: List<Action>)
   compare(limit, actions)
 }
 
-// Generated lists seldom build up a history before they seal it.
-test "a player agrees with the model on any four actions in the middle of a story" {
-  soft = Style { softness: 0.4 }
-  var choices: List<Action> = [:ask(5, 2, soft), :wait(1), :back, :forward, :reverse, :skip, :seal]
-  choices.extend([:set_limit(1), :set_limit(3)])
-  var actions = List.filled_by(4, at => Action.ask(u8(at + 1), 2 + at % 2, soft))
-  actions.extend([:back, :back, :skip])
-  for _ in 0..4 { actions.push(choices[each(0..9)]) }
+const soft = Style { softness: 0.4 }
+
+// Asks for this many scenes and takes the `opening` actions. From there it tries any four of a
+// reader's moves and the game's `calls`, and then lets the player come to rest.
+fn compare_any_four(scenes: Size, opening: [Action], calls: [Action]) {
+  var choices: List<Action> = [
+    :ask(u8(scenes + 1), 2, soft),
+    :wait(1),
+    :back,
+    :forward,
+    :reverse,
+    :skip,
+  ]
+  choices.extend(calls)
+  var actions = List.filled_by(scenes, at => Action.ask(u8(at + 1), 2 + at % 2, soft))
+  actions.extend(opening)
+  for _ in 0..4 { actions.push(choices[each(0..choices.size)]) }
   actions.extend([:wait(1), :reverse, :wait(2), :wait(1), :wait(5)])
   compare(10, actions)
 }
 
+// Generated lists seldom build up a history before they seal it.
+test "a player agrees with the model on any four actions in the middle of a story" {
+  compare_any_four(4, opening: [:back, :back, :skip], calls: [:seal, :set_limit(1), :set_limit(3)])
+}
+
 // They seldom roll back past a lower limit either.
 test "a player agrees with the model on any four actions while the history is over its limit" {
-  soft = Style { softness: 0.4 }
-  var choices: List<Action> = [:ask(7, 2, soft), :wait(1), :back, :forward, :reverse, :skip]
-  choices.extend([:set_limit(1), :set_limit(2), :set_limit(3)])
-  var actions = List.filled_by(6, at => Action.ask(u8(at + 1), 2 + at % 2, soft))
-  actions.extend([:back, :back, :back, :back, :back, :set_limit(2), :forward, :forward])
-  for _ in 0..4 { actions.push(choices[each(0..9)]) }
-  actions.extend([:wait(1), :reverse, :wait(2), :wait(1), :wait(5)])
-  compare(10, actions)
+  compare_any_four(
+    6,
+    opening: [:back, :back, :back, :back, :back, :set_limit(2), :forward, :forward],
+    calls: [:set_limit(1), :set_limit(2), :set_limit(3)],
+  )
 }
 
 test "a player agrees with the model through a long evening" (seed: Int) {
