@@ -2,6 +2,9 @@ import sim
 import ./edge { Tint }
 import ./picture { Color, Extent }
 import ./samples { expected_frame, scene, small, speckles }
+import ./stories {
+  hard, left_first, lettered, letters, play, position, right_first, rolled_back_to, story,
+}
 import /test/support/checks { refusal }
 
 const inky = Style { softness: 0.3, tint: Tint { color: Color { red: 20, green: 10, blue: 60 } } }
@@ -206,14 +209,11 @@ test "after the first transition, playing to and fro needs no new picture" {
   expect allocated < extent.area() * 4
 }
 
-// The place, and the steps that are open back and forward.
-fn Player.position(self) -> (Int, Int, Int) { (@place(), @steps_back(), @steps_forward()) }
-
 test "every scene asked for has a place, even if it's clicked past or repeats the last" {
   var player = Player(scene(0), 10)
-  expect player.position() == (0, 0, 0)
+  expect position(player) == (0, 0, 0)
   for _ in 0..3 { player.go_to(scene(1), speckles(1), 1s) }
-  expect player.position() == (3, 3, 0)
+  expect position(player) == (3, 3, 0)
 }
 
 test "beyond the limit the oldest scene is forgotten, and nothing is renumbered" {
@@ -221,84 +221,52 @@ test "beyond the limit the oldest scene is forgotten, and nothing is renumbered"
   var player = Player(scene(0), limit)
   for number in 1..=20 {
     player.go_to(scene(number), speckles(1), 1s)
-    expect player.position() == (number, min(number, limit), 0)
+    expect position(player) == (number, min(number, limit), 0)
   }
 }
 
 test "the place follows a reversal, and a new scene forgets those after it" {
   var player = halfway()
   player.go_to(scene(3), speckles(1), 1s)
-  expect player.position() == (2, 1, 0)
+  expect position(player) == (2, 1, 0)
   player.reverse()
-  expect player.position() == (1, 0, 1)
+  expect position(player) == (1, 0, 1)
   player.reverse()
-  expect player.position() == (2, 1, 0)
+  expect position(player) == (2, 1, 0)
   player.reverse()
   expect player.go_to(scene(4, Extent(2, 2)), speckles(1), 1s) fails :different_extents(_, _)
-  expect player.position() == (1, 0, 1)
+  expect position(player) == (1, 0, 1)
   player.go_to(scene(4), speckles(1), 1s)
-  expect player.position() == (2, 1, 0)
-}
-
-// In the tests below, each scene is four pixels of one letter, and each edge is hard.
-const four_pixels = Extent { width: 4, height: 1 }
-const hard = Style { softness: 0.0 }
-
-fn lettered(letter: u8) -> Picture {
-  Picture.filled(four_pixels, Color { red: letter, green: 0, blue: 0 })
-}
-
-fn left_first() -> Mask { Mask.of_gray16(four_pixels, [8192, 24_576, 40_960, 57_344]) }
-fn right_first() -> Mask { Mask.of_gray16(four_pixels, [57_344, 40_960, 24_576, 8192]) }
-
-fn Player.letters(self) -> Text {
-  @frame.rgba().chunks(4).map(pixel => "{Char(pixel[0])}").join("")
-}
-
-// What's on screen after this much more time, and whether it's at rest.
-fn Player.after(edit self, elapsed: Span) -> Text {
-  @advance(elapsed)
-  if @is_playing() { @letters() } else { "rests on {@letters()}" }
-}
-
-// A, B, C and D, played to the end.
-fn story(take player: Player = Player(lettered('A'), 10)) -> Player {
-  player.go_to(lettered('B'), left_first(), 4s, hard)
-  player.advance(4s)
-  player.go_to(lettered('C'), right_first(), 8s, hard)
-  player.advance(8s)
-  player.go_to(lettered('D'), left_first(), 4s, hard)
-  player.advance(4s)
-  player
+  expect position(player) == (2, 1, 0)
 }
 
 test "from rest, a press plays the transition that it crosses" {
   var player = story()
-  expect player.position() == (3, 3, 0)
+  expect position(player) == (3, 3, 0)
   expect player.back()
-  expect player.position() == (2, 2, 1)
-  expect player.after(1s) == "DDDC"
-  expect player.after(3s) == "rests on CCCC"
+  expect position(player) == (2, 2, 1)
+  expect play(edit player, 1s) == "DDDC"
+  expect play(edit player, 3s) == "rests on CCCC"
   expect player.back()
-  expect player.after(2s) == "BCCC"
-  expect player.after(6s) == "rests on BBBB"
+  expect play(edit player, 2s) == "BCCC"
+  expect play(edit player, 6s) == "rests on BBBB"
   expect player.back()
   player.skip()
-  expect player.letters() == "AAAA" and player.position() == (0, 0, 3)
+  expect letters(player) == "AAAA" and position(player) == (0, 0, 3)
   expect not player.back()
   expect player.forward()
-  expect player.after(1s) == "BAAA"
+  expect play(edit player, 1s) == "BAAA"
 }
 
 test "a second press back goes on from the picture on screen" {
   var player = story()
   player.back()
-  expect player.after(2s) == "DDCC"
+  expect play(edit player, 2s) == "DDCC"
   expect player.back()
-  expect player.letters() == "DDCC" and player.place() == 1
-  expect player.after(2s) == "BDCC"
-  expect player.after(4s) == "BBBC"
-  expect player.after(2s) == "rests on BBBB"
+  expect letters(player) == "DDCC" and player.place() == 1
+  expect play(edit player, 2s) == "BDCC"
+  expect play(edit player, 4s) == "BBBC"
+  expect play(edit player, 2s) == "rests on BBBB"
 }
 
 test "turning a second press around goes on to the scene that was pressed past" {
@@ -306,49 +274,46 @@ test "turning a second press around goes on to the scene that was pressed past" 
   player.back()
   player.advance(2s)
   player.back()
-  expect player.after(2s) == "BDCC"
+  expect play(edit player, 2s) == "BDCC"
   if each(false, true) { player.reverse() } else { expect player.forward() }
   expect player.place() == 2
-  expect player.after(2s) == "DDCC"
-  expect player.after(6s) == "DCCC"
-  expect player.after(2s) == "rests on CCCC"
+  expect play(edit player, 2s) == "DDCC"
+  expect play(edit player, 6s) == "DCCC"
+  expect play(edit player, 2s) == "rests on CCCC"
 }
 
 test "a new scene after going back takes the place of those ahead" {
-  var player = story()
-  player.back()
-  player.back()
-  player.skip()
-  expect player.letters() == "BBBB"
+  var player = rolled_back_to('B')
+  expect letters(player) == "BBBB"
   expect player.go_to(scene(1, Extent(5, 1)), right_first(), 4s) fails :different_extents(_, _)
   expect player.steps_forward() == 2
   player.go_to(lettered('E'), right_first(), 4s, hard)
-  expect player.position() == (2, 2, 0)
-  expect player.after(1s) == "BBBE"
+  expect position(player) == (2, 2, 0)
+  expect play(edit player, 1s) == "BBBE"
   expect player.back()
-  expect player.after(1s) == "rests on BBBB"
+  expect play(edit player, 1s) == "rests on BBBB"
   expect player.forward()
   expect not player.forward()
   player.skip()
-  expect player.letters() == "EEEE"
+  expect letters(player) == "EEEE"
 }
 
 test "a press that would pass the limit leaves the transition playing" {
   var player = story(Player(lettered('A'), 2))
-  expect player.position() == (3, 2, 0)
+  expect position(player) == (3, 2, 0)
   player.back()
   player.back()
-  expect player.after(2s) == "BDDD"
+  expect play(edit player, 2s) == "BDDD"
   expect not player.back()
-  expect player.after(6s) == "rests on BBBB"
-  expect player.position() == (1, 0, 2)
+  expect play(edit player, 6s) == "rests on BBBB"
+  expect position(player) == (1, 0, 2)
 }
 
 test "with no limit given, a reader can go back one scene" {
   var player = story(Player(lettered('A')))
   expect player.back()
   player.skip()
-  expect player.letters() == "CCCC" and player.place() == 2
+  expect letters(player) == "CCCC" and player.place() == 2
   expect not player.back()
 }
 
@@ -357,55 +322,53 @@ test "a press crosses a cut at the next tick, in both directions" {
   player.go_to(lettered('E'), left_first(), 0s, hard)
   player.advance(0s)
   player.back()
-  expect player.letters() == "EEEE"
-  expect player.after(0s) == "rests on DDDD"
+  expect letters(player) == "EEEE"
+  expect play(edit player, 0s) == "rests on DDDD"
   player.back()
   player.skip()
   player.forward()
-  expect player.after(1s) == "DCCC"
+  expect play(edit player, 1s) == "DCCC"
   player.forward()
-  expect player.letters() == "DCCC"
-  expect player.after(0s) == "rests on EEEE"
+  expect letters(player) == "DCCC"
+  expect play(edit player, 0s) == "rests on EEEE"
 }
 
 test "a seal lets the transition play on, but not turn back" {
   var player = story()
   player.go_to(lettered('E'), left_first(), 4s, hard)
-  expect player.after(1s) == "EDDD"
+  expect play(edit player, 1s) == "EDDD"
   player.seal()
-  expect player.position() == (4, 0, 0)
+  expect position(player) == (4, 0, 0)
   expect not player.back()
   player.reverse()
-  expect player.after(1s) == "EEDD"
-  expect player.after(2s) == "rests on EEEE"
+  expect play(edit player, 1s) == "EEDD"
+  expect play(edit player, 2s) == "rests on EEEE"
   player.reverse()
-  expect player.after(0s) == "rests on EEEE" and player.position() == (4, 0, 0)
+  expect play(edit player, 0s) == "rests on EEEE" and position(player) == (4, 0, 0)
 }
 
 test "a seal keeps the scenes after the place" {
-  var player = story()
-  player.back()
-  player.skip()
+  var player = rolled_back_to('C')
   player.seal()
-  expect player.letters() == "CCCC" and player.position() == (2, 0, 1)
+  expect letters(player) == "CCCC" and position(player) == (2, 0, 1)
   expect not player.back()
   player.reverse()
   expect player.place() == 3
-  expect player.after(1s) == "DCCC"
+  expect play(edit player, 1s) == "DCCC"
   player.reverse()
-  expect player.after(1s) == "rests on CCCC"
+  expect play(edit player, 1s) == "rests on CCCC"
 }
 
 test "a forgotten scene may pass by in the picture at a click, but nothing rests on it" {
   var player = story()
   player.go_to(lettered('E'), left_first(), 4s, hard)
   player.go_to(lettered('F'), left_first(), 4s, hard)
-  expect player.after(1s) == "FDDD"
+  expect play(edit player, 1s) == "FDDD"
   player.reverse()
   player.seal()
-  expect player.after(1s) == "DDDD"
+  expect play(edit player, 1s) == "DDDD"
   expect not player.back()
-  expect player.after(4s) == "rests on EEEE" and player.position() == (4, 0, 1)
+  expect play(edit player, 4s) == "rests on EEEE" and position(player) == (4, 0, 1)
 }
 
 test "lowering the limit forgets the oldest transitions at once" {
@@ -413,10 +376,10 @@ test "lowering the limit forgets the oldest transitions at once" {
   expect player.limit() == 10
   player.set_limit(2)
   expect player.limit() == 2
-  expect player.after(0s) == "rests on DDDD" and player.position() == (3, 2, 0)
+  expect play(edit player, 0s) == "rests on DDDD" and position(player) == (3, 2, 0)
   expect player.back() and player.back()
   player.skip()
-  expect player.letters() == "BBBB" and player.place() == 1
+  expect letters(player) == "BBBB" and player.place() == 1
   expect not player.back()
 }
 
@@ -429,7 +392,7 @@ test "a limit that the history fits forgets nothing" {
 
   for _ in 0..3 { expect player.back() }
   player.skip()
-  expect player.letters() == "AAAA" and player.place() == 0
+  expect letters(player) == "AAAA" and player.place() == 0
 }
 
 test "raising the limit brings nothing back, and makes room for new scenes" {
@@ -440,10 +403,10 @@ test "raising the limit brings nothing back, and makes room for new scenes" {
   player.go_to(lettered('E'), left_first(), 4s, hard)
   player.go_to(lettered('A'), right_first(), 8s, hard)
   player.skip()
-  expect player.position() == (5, 3, 0)
+  expect position(player) == (5, 3, 0)
   for _ in 0..3 { expect player.back() }
   player.skip()
-  expect player.letters() == "CCCC" and player.place() == 2
+  expect letters(player) == "CCCC" and player.place() == 2
   expect not player.back()
 }
 
@@ -454,57 +417,49 @@ test "new scenes go by the limit that was last set" {
   player = story(player)
   expect player.steps_back() == 2
   player.go_to(lettered('E'), left_first(), 4s, hard)
-  expect player.position() == (4, 2, 0)
+  expect position(player) == (4, 2, 0)
 }
 
 test "a transition plays on under a lower limit, and can still be reversed" {
   var player = story()
   player.go_to(lettered('E'), left_first(), 4s, hard)
-  expect player.after(1s) == "EDDD"
+  expect play(edit player, 1s) == "EDDD"
   player.set_limit(1)
-  expect player.letters() == "EDDD" and player.position() == (4, 1, 0)
-  expect player.after(1s) == "EEDD"
+  expect letters(player) == "EDDD" and position(player) == (4, 1, 0)
+  expect play(edit player, 1s) == "EEDD"
   player.reverse()
-  expect player.after(2s) == "rests on DDDD" and player.position() == (3, 0, 1)
+  expect play(edit player, 2s) == "rests on DDDD" and position(player) == (3, 0, 1)
 }
 
 test "the steps ahead count toward a new limit" {
-  var player = story()
-  player.back()
-  player.skip()
-  expect player.letters() == "CCCC" and player.place() == 2
+  var player = rolled_back_to('C')
+  expect letters(player) == "CCCC" and player.place() == 2
   player.set_limit(2)
-  expect player.position() == (2, 1, 1)
+  expect position(player) == (2, 1, 1)
   expect player.forward()
-  expect player.after(1s) == "DCCC"
-}
-
-// The reader is two steps back from D, and is heading for B, when the limit drops to one.
-fn over_the_limit() -> Player {
-  var player = story()
-  player.back()
-  player.skip()
-  player.back()
-  player.set_limit(1)
-  player
+  expect play(edit player, 1s) == "DCCC"
 }
 
 test "a reader who has rolled back by more than the new limit can still return" {
-  var player = over_the_limit()
-  expect player.position() == (1, 0, 2)
-  expect player.after(2s) == "BCCC"
-  expect player.after(6s) == "rests on BBBB"
+  var player = rolled_back_to('C')
+  player.back()
+  player.set_limit(1)
+  expect position(player) == (1, 0, 2)
+  expect play(edit player, 2s) == "BCCC"
+  expect play(edit player, 6s) == "rests on BBBB"
   expect player.forward() and player.forward()
   player.skip()
-  expect player.letters() == "DDDD" and player.position() == (3, 1, 0)
+  expect letters(player) == "DDDD" and position(player) == (3, 1, 0)
 }
 
 test "a new scene cuts a history that's over the limit down to it" {
-  var player = over_the_limit()
+  var player = rolled_back_to('C')
+  player.back()
+  player.set_limit(1)
   presses = each(0, 1, 2)
   for _ in 0..presses { player.forward() }
   player.go_to(lettered('E'), left_first(), 4s, hard)
-  expect player.position() == (2 + presses, 1, 0)
+  expect position(player) == (2 + presses, 1, 0)
 }
 
 test "raising the limit forgets nothing even if the history is still over it" {
@@ -514,22 +469,20 @@ test "raising the limit forgets nothing even if the history is still over it" {
   player.forward()
   for _ in 0..2 {
     player.set_limit(2)
-    expect player.position() == (1, 1, 2)
+    expect position(player) == (1, 1, 2)
   }
 }
 
 test "a transition that a lower limit forgets plays on, but can't turn back" {
-  var player = story()
-  while player.back() {}
-  player.skip()
+  var player = rolled_back_to('A')
   player.forward()
-  expect player.after(1s) == "BAAA"
+  expect play(edit player, 1s) == "BAAA"
   player.set_limit(2)
-  expect player.position() == (1, 0, 2)
+  expect position(player) == (1, 0, 2)
   expect not player.back()
   player.reverse()
-  expect player.after(1s) == "BBAA"
-  expect player.after(2s) == "rests on BBBB"
+  expect play(edit player, 1s) == "BBAA"
+  expect play(edit player, 2s) == "rests on BBBB"
 }
 
 // Painting a picture copies its pixels just if something else still shares them.
@@ -589,7 +542,7 @@ test "if a lower limit forgets the latest transition, its scene is let go once i
   player.set_limit(1)
   if player.is_playing() { player.advance(1s) }
   expect not is_held(edit watched)
-  expect player.position() == (1, 0, 1)
+  expect position(player) == (1, 0, 1)
 }
 
 test "of a hundred full screens, a limit of five leaves just the last six in memory" {
@@ -602,7 +555,7 @@ test "of a hundred full screens, a limit of five leaves just the last six in mem
   player.skip()
   player.set_limit(5)
   for number in 0..=100 { expect is_held(edit scenes[number]) == (number >= 95) }
-  expect player.position() == (100, 5, 0)
+  expect position(player) == (100, 5, 0)
 }
 
 // The reader asked for 25 scenes and pressed back 20 times, and then the limit fell from 100 to 5.
@@ -618,67 +571,58 @@ fn rolled_far_back(scenes: [Picture]) -> Player {
 test "a lower limit is kept as the reader comes forward, and the oldest scenes are let go" {
   var scenes = List.filled_by(26, number => scene(number))
   var player = rolled_far_back(scenes)
-  expect player.position() == (5, 0, 20)
+  expect position(player) == (5, 0, 20)
   for _ in 0..3 { expect player.forward() }
-  expect player.position() == (8, 3, 17)
+  expect position(player) == (8, 3, 17)
   for _ in 0..17 { expect player.forward() }
   player.skip()
-  expect player.frame == scene(25) and player.position() == (25, 5, 0)
+  expect player.frame == scene(25) and position(player) == (25, 5, 0)
   for number in 0..=25 { expect is_held(edit scenes[number]) == (number >= 20) }
   for _ in 0..2 {
     player.set_limit(6)
-    expect player.position() == (25, 5, 0)
+    expect position(player) == (25, 5, 0)
   }
 }
 
 test "setting the same limit again forgets nothing, even if the history is over it" {
   var player = rolled_far_back(List.filled_by(26, number => scene(number)))
   for _ in 0..10 { expect player.forward() }
-  expect player.position() == (15, 5, 10)
+  expect position(player) == (15, 5, 10)
   for limit in [5, 6, 6] {
     player.set_limit(limit)
-    expect player.position() == (15, 5, 10)
+    expect position(player) == (15, 5, 10)
   }
 
   for _ in 0..5 { expect player.back() }
   expect not player.back()
   expect player.place() == 10
   for _ in 0..15 { expect player.forward() }
-  expect player.position() == (25, 6, 0)
-}
-
-// The reader is at rest on A, three steps back from D, when the limit drops to one.
-fn back_at_the_start() -> Player {
-  var player = Player(lettered('A'), 10)
-  for letter in "BCD".bytes { player.go_to(lettered(letter), left_first(), 4s, hard) }
-  player.skip()
-  for _ in 0..3 { player.back() }
-  player.skip()
-  player.set_limit(1)
-  player
+  expect position(player) == (25, 6, 0)
 }
 
 test "a press forward that forgets a scene can be reversed, but that scene stays forgotten" {
-  var player = back_at_the_start()
+  var player = rolled_back_to('A')
+  player.set_limit(1)
   player.forward()
   player.skip()
-  expect player.letters() == "BBBB" and player.position() == (1, 1, 2)
+  expect letters(player) == "BBBB" and position(player) == (1, 1, 2)
   player.forward()
-  expect player.after(1s) == "CBBB" and player.position() == (2, 1, 1)
+  expect play(edit player, 2s) == "BBBC" and position(player) == (2, 1, 1)
   player.reverse()
-  expect player.after(1s) == "rests on BBBB" and player.position() == (1, 0, 2)
+  expect play(edit player, 2s) == "rests on BBBB" and position(player) == (1, 0, 2)
   expect not player.back()
 }
 
 test "quick presses forward may forget the scene that's still on screen" {
-  var player = back_at_the_start()
+  var player = rolled_back_to('A')
+  player.set_limit(1)
   for _ in 0..3 { expect player.forward() }
-  expect player.letters() == "AAAA" and player.position() == (3, 1, 0)
+  expect letters(player) == "AAAA" and position(player) == (3, 1, 0)
   player.skip()
-  expect player.letters() == "DDDD"
+  expect letters(player) == "DDDD"
   expect player.back()
   player.skip()
-  expect player.letters() == "CCCC" and player.place() == 2
+  expect letters(player) == "CCCC" and player.place() == 2
   expect not player.back()
 }
 
@@ -694,7 +638,7 @@ test "a scene that a press forgets is let go at once, unless it's still on scree
   player.forward()
   if not has_left_the_screen { player.advance(1s) }
   expect not is_held(edit watched)
-  expect player.position() == (2, 1, 1)
+  expect position(player) == (2, 1, 1)
 }
 
 test "a copy of a player plays, and remembers, apart from the original" {
@@ -704,24 +648,25 @@ test "a copy of a player plays, and remembers, apart from the original" {
   var copied = copy original
   original.advance(2s)
   original.seal()
-  expect original.letters() == "BBBA" and original.steps_back() == 0
-  expect copied.letters() == "BAAA" and copied.steps_back() == 1
+  expect letters(original) == "BBBA" and original.steps_back() == 0
+  expect letters(copied) == "BAAA" and copied.steps_back() == 1
   expect copied.back()
-  expect copied.after(1s) == "rests on AAAA" and copied.position() == (0, 0, 1)
-  expect original.letters() == "BBBA" and original.is_playing()
+  expect play(edit copied, 1s) == "rests on AAAA" and position(copied) == (0, 0, 1)
+  expect letters(original) == "BBBA" and original.is_playing()
 }
 
 test "a seal keeps the way forward, even while the history is over its limit" {
-  var player = back_at_the_start()
+  var player = rolled_back_to('A')
+  player.set_limit(1)
   expect player.forward()
   player.advance(1s)
   player.seal()
-  expect player.letters() == "BAAA" and player.position() == (1, 0, 2)
+  expect letters(player) == "BAAA" and position(player) == (1, 0, 2)
   expect not player.back()
-  expect player.after(3s) == "rests on BBBB"
+  expect play(edit player, 3s) == "rests on BBBB"
   expect player.forward() and player.forward()
   player.skip()
-  expect player.letters() == "DDDD" and player.position() == (3, 1, 0)
+  expect letters(player) == "DDDD" and position(player) == (3, 1, 0)
 }
 
 test "a mask of the wrong size leaves the transition playing" {
@@ -730,5 +675,5 @@ test "a mask of the wrong size leaves the transition playing" {
   player.advance(1s)
   expect refusal(() => player.go_to(lettered('C'), Mask.sweep(Extent(2, 2)), 4s, hard))
     == "expected a size of 4x1, but got 2x2"
-  expect player.after(1s) == "BBAA" and player.place() == 1
+  expect play(edit player, 1s) == "BBAA" and player.place() == 1
 }
