@@ -1,6 +1,5 @@
 // The limit on a player's history, and changing it.
 
-import ./picture { Picture }
 import ./player { Player }
 import ./samples { scene, speckles }
 import ./stories {
@@ -150,17 +149,31 @@ test "a transition that a lower limit forgets plays on, but can't turn back" {
 }
 
 // The reader asked for 25 scenes and pressed back 20 times, and then the limit fell from 100 to 5.
-pub fn rolled_far_back(scenes: [Picture]) -> Player {
-  var player = Player(scenes[0], 100)
-  for next in scenes[1..] { player.go_to(next, speckles(1), 4s, hard) }
+fn rolled_far_back() -> Player {
+  var player = Player(scene(0), 100)
+  for number in 1..=25 { player.go_to(scene(number), speckles(1), 4s, hard) }
   player.skip()
   for _ in 0..20 { player.back() }
   player.set_limit(5)
   player
 }
 
+test "a lower limit is kept as the reader comes forward" {
+  var player = rolled_far_back()
+  expect position(player) == (5, 0, 20)
+  for _ in 0..3 { expect player.forward() }
+  expect position(player) == (8, 3, 17)
+  for _ in 0..17 { expect player.forward() }
+  player.skip()
+  expect player.frame == scene(25) and position(player) == (25, 5, 0)
+  for _ in 0..2 {
+    player.set_limit(6)
+    expect position(player) == (25, 5, 0)
+  }
+}
+
 test "setting the same limit again forgets nothing, even if the history is over it" {
-  var player = rolled_far_back(List.filled_by(26, number => scene(number)))
+  var player = rolled_far_back()
   for _ in 0..10 { expect player.forward() }
   expect position(player) == (15, 5, 10)
   for limit in [5, 6, 6] {
