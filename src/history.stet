@@ -65,6 +65,24 @@ internal fn out_of_numbers() -> never { panic("an Int can't number any more scen
 // Moves the place by one, and returns the step that it crossed, unless there's none that way. If
 // that would leave more steps back than the limit, it forgets the oldest.
 internal fn History.move(edit self, is_forward: Bool) -> Step? {
+  // Without these claims, a game's release works through this body again for each part of a press's
+  // proof, and may reach its limit.
+  claim identical(result, (old self).step_from(old @place - if is_forward { 0 } else { 1 }))
+  claim if result is none { identical(self, old self) }
+  claim if result is not none {
+    moved = if is_forward { 1 } else { -1 }
+    @place == old @place + moved
+      and @limit == old @limit
+      and @steps_back == min(old @steps_back + moved, @limit)
+      and @steps_forward() == (old self).steps_forward() - moved
+  }
+
+  claim every number in @place - @steps_back..@place + @steps_forward() {
+    identical(@step_from(number), (old self).step_from(number))
+  }
+
+  claim never panics
+
   // This comes first, since changing `steps` while the step is borrowed would cost a copy.
   if is_forward and @steps_back == @limit and @steps_forward() > 0 { @keep_back(@limit - 1) }
   step = try @steps.get(if is_forward { @steps_back } else { @steps_back - 1 })
