@@ -1,6 +1,7 @@
 // Sealing, which forgets every scene before the reader's place.
 
 import ./stories { hard, left_first, lettered, letters, play, position, rolled_back_to, story }
+import ./player { Player }
 
 test "a seal lets the transition play on, but not turn back" {
   var player = story()
@@ -41,7 +42,11 @@ test "a forgotten scene may pass by in the picture at a click, but nothing rests
 }
 
 test "a seal keeps the way forward, even while the history is over its limit" {
-  var player = rolled_back_to('A')
+  var player = Player(lettered('A'), 10)
+  for letter in "BCD".bytes { player.go_to(lettered(letter), left_first(), 4s, hard) }
+  player.skip()
+  for _ in 0..3 { expect player.back() }
+  player.skip()
   player.set_limit(1)
   expect player.forward()
   player.advance(1s)
