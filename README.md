@@ -1,8 +1,15 @@
 # transitions
 
-A Stet package that makes wipes, irises and ink-bleed dissolves between illustrated scenes from gray masks, with transitions that readers can skip, reverse or roll back through. It takes pixels and returns pixels. Your program decodes the pictures, keeps the time and shows the frames.
+This Stet package changes scenes in a visual novel or a similar game. It makes wipes, irises and ink-bleed dissolves from gray masks, and readers can skip them, reverse them or roll back through them. It takes pixels and returns pixels, so your program decodes the pictures, keeps the time and shows the frames.
 
-Add it with `stet add PATH/TO/THIS/FOLDER story/transitions`.
+## Getting started
+In an empty folder, create a game and add the package to it.
+
+    stet new game tool empty
+    cd game
+    stet add PATH/TO/THIS/FOLDER story/transitions
+
+Replace src/main.stet with this program, in which ink bleeds from a garden to an attic.
 
 ```stet
 import story/transitions { Color, Extent, Mask, Picture, Player, Style, Tint }
@@ -21,6 +28,18 @@ fn main() {
   }
 }
 ```
+
+Run it.
+
+    stet run
+
+It prints this line 15 times, once for each frame.
+
+    3686400 bytes to show
+
+To ship the game, run `stet release`, which writes an optimized program to out/main. **A game's first release takes minutes,** since it proves the package's claims again. On four cores that's about one minute, or two if the game calls `rebalanced_by`. Later releases reuse those proofs.
+
+The sections below describe the calls, and `stet doc story/transitions -v` lists them all from inside your game.
 
 ## Scenes
 `Picture.of_rgba(extent, bytes)` takes four bytes for each pixel, in rows from the top left, and `rgba()` gives them back. Copies of a Picture or a Mask share their pixels, so they're cheap. Both scenes and the mask have to be the same size, or the call fails with a `Problem`.
@@ -53,6 +72,8 @@ A `Style` sets the edge's `softness`, from 0.0 to 1.0, and may have a `tint` tha
 | `skip()` | Jumps to the end |
 | `reverse()` | Plays the latest transition the other way, even if it has ended, unless that leads to a forgotten scene |
 | `frame`, `scene()`, `is_playing()` | The picture on screen, the scene that it's heading for, and whether it's still moving |
+
+Reversing a click ahead goes back to the picture that was on screen at the click. From there it plays the new mask and style backward, for their whole length, to the scene that was clicked past. Once a transition has ended, reversing it plays straight between the two whole scenes.
 
 ### Rolling back
 `Player(scene, limit: 100)` keeps the last 100 transitions, each with its mask, length and style. The default is one. A `go_to` after going back forgets all the scenes ahead.
@@ -104,58 +125,34 @@ That saves eight animated PNGs in transitions-demo/, which a web browser plays. 
 
 bench/novel.stet plays three chapters at 1920x1080, with 24 masks and 180 scene changes. That takes 0.55 s and 108 MB, or 0.7 s with only AVX2, or 1.5 s on one core.
 
+On a Xeon, nearly all of these took two to three times as long.
+
 Players, `frame` and large masks use all idle cores, and `STET_CORES` limits how many. `draw` stays on the caller's thread. A player redraws only the pixels near the edge, in place, so a `frame` that you keep past the next `advance` or `skip` costs a copy. Besides its scenes, a player holds one picture, or two after a click or a press that interrupts.
 
 ## What's proved, and what's tested
-The plain version (src/plain.stet) says what a frame looks like, one byte at a time. These are proved, for pictures of any size and for every style.
+A plain version (src/plain.stet) says what a frame looks like, one byte at a time. The compiler proves the following for pictures of any size, and for every style.
 
-**Frames**
-- Every frame is the plain version's, byte for byte. That covers `frame`, `draw` and a player's `frame`, on one core or all, and however little of it is redrawn.
-- `frame` and `draw` give exactly the old scene at 0.0, and exactly the new one at 1.0.
-- The edge is the band of grays that are changing. Its position follows the progress, and its width and tint follow the style, each rounded to the nearest step. It never moves back as the progress grows.
-- A darker pixel never has less of the new scene than a lighter one, or more of the old, and no pixel turns back as the progress grows. Each channel stays within the range of its values in the two scenes and the tint, if there is one.
-- `frame` and `draw` never panic, and `draw` never allocates. `draw` refuses just the buffers of the wrong length, and leaves them as they were.
+- **Frames are exact.** Every frame from `frame`, `draw` or a player is the plain version's, byte for byte. The first is exactly the old scene, and the last is exactly the new one.
+- **Darker pixels change first.** No pixel turns back as the progress grows, and each channel stays within its values in the two scenes and the tint.
+- **The picture never jumps.** A click ahead, a reversal, a press, a seal or a new limit leaves the screen as it was, and an interrupting transition starts from that very picture.
+- **A player finishes on time,** in either direction, and rests on exactly the scene that belongs to its place. The one exception is that an `advance` of the longest Duration ends any transition.
+- **Rolling back retraces the reader's path.** Presses, reversals, seals and limits move the place and forget scenes just as described above, and the place never returns to a forgotten scene.
+- **Playing and drawing never panic,** except that `go_to` does if the place would overflow an Int. `go_to` and `draw` refuse just the wrong sizes, and then change nothing. `draw` never allocates.
+- **Masks keep the artist's work.** Loading one keeps its grays. When one shrinks and neither side grows, each level is the nearest to the exact average of what it covers.
+- **Rebalancing keeps the order, and evens the pace.** With a hard edge, and the progress rounded to a level, the pace is off by at most half of the largest area of one gray. After `rebalanced_by`, that's the largest area that's one gray in both masks.
 
-**Playing** (the rules about several calls are written out in proved.stet)
-- Clicking ahead, reversing, pressing back or forward, sealing or setting the limit leaves the picture on screen as it was.
-- After `go_to`, however the time is cut into ticks, the reader sees the frames of a transition from that very picture to the new scene. If the player is still playing after a tick, then reversing for as long comes back to the same picture.
-- Reversing a click ahead that's still playing goes back to the very picture that was on screen at the click. From there it plays the new mask and style backward, to the scene that was clicked past.
-- Reversing a transition that has ended, or was skipped, plays its mask and style the other way between the two whole scenes, for its whole length.
-- Those rules about reversing have one exception: if it would lead to a forgotten scene, it does nothing.
-- A player finishes on time in either direction, neither sooner nor later. The one exception is that an `advance` of the longest Duration ends any transition.
-- A player at rest shows exactly the scene that belongs to its place. Skipping brings it to rest.
-- `go_to` refuses just the scenes and masks of the wrong size, and then changes nothing. `advance`, `skip`, `reverse`, `back`, `forward`, `seal` and `set_limit` never panic, and nor does `go_to` until the place would overflow an Int.
-
-**Rolling back**
-- `go_to` adds its scene, mask, length and style after the place, and forgets just the scenes ahead and any beyond the limit. A seal forgets just the scenes before the place, and leaves a playing transition as it was. A press forward forgets the oldest scene just when it would leave more steps back than the limit. Nothing but these and `set_limit` changes the history.
-- The reader never has more steps back than the limit, and each new scene leaves the history no longer than the limit that was last set.
-- Raising the limit forgets nothing. Lowering it forgets just the oldest steps back that don't fit. Setting the one that's already set changes nothing.
-- `set_limit` keeps the place, a playing transition and every step ahead. So if the reader has rolled back, it can leave the history over its limit.
-- A press moves the place by one just when a step is open that way, and otherwise changes nothing. Against a playing transition, it turns that around. Otherwise the reader sees the transition that it crosses, for its whole length, with the picture on screen standing in for the scene that's being left.
-- However fast the reader presses, as many steps forward as they took back return them to the same scene, even if the limit is changed before they return.
-- The reader's place never returns to a forgotten scene, even if the limit is raised. A playing transition can still show one, if that's the scene it's leaving or was in the picture at a click or a press.
-
-**Masks**
-- `of_gray8` and `of_gray16` keep the artist's grays.
-- `rebalanced` and `rebalanced_by` set each pixel's gray by its rank from dark to light, and never put a lighter pixel before a darker one. `rebalanced_by` ranks pixels of one gray by the second mask.
-- With a hard edge, a rebalanced mask is off an even pace by at most half of its largest area of one gray, once the progress is rounded to a level. After `rebalanced_by`, it's half of the largest area that's one gray in both masks.
-- When `resized` shrinks a mask and neither side grows, each level is the nearest to the exact average of what it covers, and a half rounds up. It's never darker or lighter than all of the pixels that it covers, and the mask's average gray stays the same, to within half a level.
-
-**Where the proofs stop**
+### Where the proofs stop
 - They're about the source, and not the machine code. They assume the claims of Stet's library, that a parallel loop gives a plain loop's result, and that memory doesn't run out.
 - The claims about masks are for calls that return. It isn't proved that making a mask or a picture never panics, or that drawing a frame ends.
 - That `draw` never allocates is checked in this package's builds, and not again in yours.
 - Ranges are checked at run time, and one that's broken panics. That goes for a progress, a softness, a share, a time, a limit and the shapes' arguments.
 
-**Only tested**
-- The built vector code matches the plain version, on the processor that runs the tests. They try every edge width, every number of leftover pixels, generated styles and clicks, and a full screen. The Stet scripts in test/ run twice, with and without AVX-512.
-- The plain version's soft edge and tint follow their curves in real numbers.
-- A tint is opaque, and its red, green and blue go to the right channels.
-- The built-in masks, combining, and resizing when a side grows or the size stays the same. The shapes, paper, ink, mixing and resizing are compared level for level with plain versions (src/plain_masks.stet), at generated sizes and on a full screen.
-- When `resized` grows a side, a level stays within the grays that it's made from. If the other side shrinks, it's also within two of the exact answer.
-- A seed keeps its paper and its ink. The tests have the levels of small masks, and checksums for common screens.
-- A player lets go of the scenes that it has forgotten, and a history of 100,000 transitions stays fast.
-- Whole sessions of clicks, presses, reversals, seals and new limits are compared frame for frame with a slow model (src/history.tests).
-- Playing to and fro needs no new picture after the first transition.
-- A game in a project of its own can be released, with an empty cache. A release proves again the claims that the game needs, which takes about a minute, or two with `rebalanced_by`. The scripts in test/ release the example above, and a game that makes every call but that one. slow/release_each_call.sh releases one that makes them all, and one for each call, so run it after changing a claim or a proof.
-- A wrapper builds for Python and JavaScript, and Python gets each refusal with its numbers and its text.
+### What's only tested
+- The built vector code matches the plain version, with and without AVX-512, on the processor that runs the tests.
+- The plain version's soft edge and tint follow their curves, and a tint is opaque and has the right color.
+- The built-in masks, combining, and resizing when a side grows or the size stays the same give the right levels. Most are compared with plain versions (src/plain_masks.stet), and a seed keeps its paper and its ink.
+- Whole sessions of clicks, presses, seals and new limits match a slow model (src/player_model.tests), frame for frame.
+- A player lets go of the scenes that it forgets, needs no new picture to play to and fro, and stays fast with a history of 100,000 transitions.
+- A game in a project of its own can be released, whichever calls it makes. A wrapper builds for Python and JavaScript, and Python gets each refusal with its numbers and its text.
+
+To check all of this, run `stet prove --thorough`, `stet test --thorough --scripts` and `sh slow/release_each_call.sh` in this folder. AGENTS.md has the layout of the code.

@@ -4,16 +4,15 @@ package=$PWD
 work=$(mktemp -d)
 trap 'rm -rf "$work"' EXIT
 
-# Releases the program in this file as a new game, and leaves the shell in the game's folder. A
-# release proves the package's claims again, with none of its saved proofs, and here with no cache.
+# Releases the program in this file as a new game, by the README's steps, and leaves the shell in
+# the game's folder. A release proves the package's claims again, with none of its saved proofs, and
+# here with no cache.
 release_game() {
   cd "$(mktemp -d "$work/XXXXXX")"
-  stet new game tool
+  stet new game tool empty
   cd game
-  rm -r src/* test
   stet add "$package" story/transitions
   cp "$1" src/main.stet
-  stet check --fix
   STET_CACHE=$(mktemp -d "$work/XXXXXX") stet release
 }
 
