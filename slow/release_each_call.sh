@@ -1,7 +1,7 @@
 #!/bin/sh
 # What a release has to prove depends on which calls the game makes. So this releases a game that
 # makes them all, and then one for each line of it. Run it from the package's folder, after changing
-# a claim or a proof. It takes about 15 minutes.
+# a claim, a proof or the code that one is about. It takes about 15 minutes.
 set -eu
 . test/users/projects.sh
 
