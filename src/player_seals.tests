@@ -1,7 +1,7 @@
 // Sealing, which forgets every scene before the reader's place.
 
-import ./stories { hard, left_first, lettered, letters, play, position, rolled_back_to, story }
 import ./player { Player }
+import ./stories { hard, left_first, lettered, letters, play, position, rolled_back_to, story }
 
 test "a seal lets the transition play on, but not turn back" {
   var player = story()
