@@ -1,12 +1,21 @@
 // Playing, clicking ahead, skipping and reversing. The files player_*.tests have the rest.
 
 import ./picture { Extent }
-import ./samples { expected_frame, halfway, inky, scene, small, speckles }
+import ./samples { inky, scene, small, speckles }
 import ./stories { hard, left_first, lettered, play }
+import ./transition { expected_frame }
 import /test/support/checks { refusal }
 
 fn frame_of(from: Picture, to: Picture, mask: Mask, progress: F64) -> Picture {
   Transition(from, to, mask, inky).frame(progress)
+}
+
+// A player that's halfway from scene 1 to scene 2.
+pub fn halfway() -> Player {
+  var player = Player(scene(1))
+  player.go_to(scene(2), Mask.sweep(small), 1s, inky)
+  player.advance(500ms)
+  player
 }
 
 test "a transition plays to its end, and stays there" {

@@ -7,8 +7,8 @@ import ./history { Limit }
 import ./mask { Mask }
 import ./picture { Extent, Picture }
 import ./player { Player }
-import ./samples { expected_frame, scene, speckles }
-import ./transition { Transition }
+import ./samples { scene, speckles }
+import ./transition { Transition, expected_frame }
 
 // Each row is one of the kernel's strips, so that a sweep downward leaves most of them alone.
 const extent = Extent { width: 32, height: 3 }

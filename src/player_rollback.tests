@@ -1,8 +1,8 @@
 // The reader's place, and pressing back and forward.
 
 import ./picture { Extent }
-import ./player { Player }
-import ./samples { halfway, scene, speckles }
+import ./player { Player, halfway }
+import ./samples { scene, speckles }
 import ./stories {
   hard, left_first, lettered, letters, play, position, right_first, rolled_back_to, story,
 }

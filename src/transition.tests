@@ -1,6 +1,11 @@
 import ./picture { Color, Extent }
-import ./samples { expected_frame, scene, small, speckles }
-import /test/support/checks { refusal }
+import ./samples { scene, small, speckles }
+import /test/support/checks { plain_frame, refusal }
+
+// The plain version's frame for this moment of a transition.
+pub fn expected_frame(transition: Transition, progress: F64) -> Picture {
+  plain_frame(transition.style.edge_at(progress), transition.mask, transition.from, transition.to)
+}
 
 fn drawn(transition: Transition, progress: Fraction) -> List<u8> {
   var rgba = List.filled(transition.from.rgba().size, u8(7))
