@@ -1,5 +1,5 @@
+import ./checks { checksum, refusal }
 import ./plain_masks
-import /test/support/checks { checksum, refusal }
 
 test "an 8-bit mask keeps its black and its white" {
   expect Mask.of_gray8(Extent(3, 1), [0, 1, 255]).levels() == [0, 257, 65_535]

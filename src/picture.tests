@@ -1,4 +1,4 @@
-import /test/support/checks { refusal }
+import ./checks { refusal }
 
 expect Extent(1920, 1080).area() == 2_073_600
 expect Extent(0, 5) fails :impossible_extent(0, 5)

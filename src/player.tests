@@ -1,10 +1,10 @@
 // Playing, clicking ahead, skipping and reversing. The files player_*.tests have the rest.
 
+import ./checks { refusal }
 import ./picture { Extent }
 import ./samples { inky, scene, small, speckles }
 import ./stories { hard, left_first, lettered, play }
 import ./transition { expected_frame }
-import /test/support/checks { refusal }
 
 fn frame_of(from: Picture, to: Picture, mask: Mask, progress: F64) -> Picture {
   Transition(from, to, mask, inky).frame(progress)

@@ -1,6 +1,6 @@
+import ./checks { plain_frame, refusal }
 import ./picture { Color, Extent }
 import ./samples { scene, small, speckles }
-import /test/support/checks { plain_frame, refusal }
 
 // The plain version's frame for this moment of a transition.
 pub fn expected_frame(transition: Transition, progress: F64) -> Picture {

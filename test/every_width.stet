@@ -1,12 +1,12 @@
 // The kernel divides by the edge's width with a reciprocal. This compares it with the plain version
 // for every width that there is, on both sides of each step up in the quotient.
 
+import ../src/checks { check }
 import ../src/edge_numbers { Edge }
 import ../src/kernel
 import ../src/outline
 import ../src/picture { Color }
 import ../src/plain
-import ./support/checks { check }
 
 const pixels = 2 * 256
 const teal = Color { red: 0, green: 131, blue: 255 }

@@ -3,8 +3,8 @@
 
 import random
 import transitions { Extent, Mask }
+import ../src/checks { check }
 import ../src/plain_masks as plain
-import ./support/checks { check }
 
 fn compare(kind: Str, mask: Mask, expected: [u16]) {
   check("{kind} at {mask.extent}", mask.levels() == expected)

@@ -3,8 +3,8 @@
 
 import random
 import transitions { Color, Extent, Mask, Picture, Player, Style, Tint }
+import ../src/checks { check, plain_frame }
 import ../src/edge_numbers { Edge }
-import ./support/checks { check, plain_frame }
 
 const screen = Extent { width: 1921, height: 1080 }
 const indigo = Color { red: 16, green: 12, blue: 90 }

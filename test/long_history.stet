@@ -2,7 +2,7 @@
 // new limit cost more as the history grew, this would run out of time.
 
 import transitions { Color, Extent, Mask, Picture, Player }
-import ./support/checks { check }
+import ../src/checks { check }
 
 const screen = Extent { width: 1920, height: 1080 }
 const limit = 100_000

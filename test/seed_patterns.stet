@@ -2,7 +2,7 @@
 // paper and ink on common screens, which must never change.
 
 import transitions { Extent, Mask }
-import ./support/checks { check, checksum }
+import ../src/checks { check, checksum }
 
 fn check_screen(extent: Extent, paper: u32, ink: u32) {
   check("paper at {extent}", checksum(Mask.paper(extent, 7)) == paper)

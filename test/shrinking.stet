@@ -1,7 +1,7 @@
 // Shrinks masks from the size at which artists paint them, and from the longest side allowed.
 
 import transitions { Extent, Mask }
-import ./support/checks { check }
+import ../src/checks { check }
 
 const white: u16 = 65_535
 const artboard = Extent { width: 3840, height: 2160 }

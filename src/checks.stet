@@ -1,10 +1,11 @@
-// What the scripts in test/ and the tests in src/ check their answers with.
+// What the scripts in test/ and the tests in src/ check their answers with. The package
+// doesn't use these.
 
 import crc
-import /src/edge_numbers { Edge }
-import /src/mask { Mask }
-import /src/picture { Picture, Problem }
-import /src/plain
+import ./edge_numbers { Edge }
+import ./mask { Mask }
+import ./picture { Picture, Problem }
+import ./plain
 
 pub data Wrong { what: Text }
 
